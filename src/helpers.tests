@@ -1,0 +1,54 @@
+// Shorthand for tests, and a slow model of matching that's written from the spec's words.
+import ./action { Action }
+import ./sequence { Step }
+
+// Few actions, so that generated steps and sessions often overlap.
+pub type FewActions = Action where Int(it) < 3
+pub data FewStep { action: FewActions, without: FewActions? }
+
+// "hsm" is mounting a horse, saving and opening the map.
+pub fn played(keys: Str) -> List<Action> {
+  keys.char_list().map(key => Action.from_key(key) else panic("no action has that key"))
+}
+
+// "hSm" is mounting a horse and later opening the map, with no save in between.
+pub fn sequence_of(keys: Str) -> List<Step> {
+  var steps = List<Step>(), without = List<Action>()
+  for key in keys.chars {
+    action = Action.from_key(key.lower_ascii()) else panic("no action has that key")
+    if key == action.key {
+      steps.push(Step { action, without: replace(edit without, []) })
+    } else {
+      without.push(action)
+    }
+  }
+
+  steps
+}
+
+pub fn widened(steps: [FewStep]) -> List<Step> {
+  steps.map(step => Step {
+    action: step.action,
+    without: if step.without is some(banned) { [banned] } else { [] },
+  })
+}
+
+// Tries every place for every step.
+pub fn model_contains(actions: [Action], steps: [Step]) -> Bool {
+  if steps.is_empty() { return true }
+  for at, action in actions {
+    if action == steps[0].action and goes_on(actions[at + 1..], steps[1..]) { return true }
+  }
+
+  false
+}
+
+fn goes_on(actions: [Action], steps: [Step]) -> Bool {
+  if steps.is_empty() { return true }
+  for at, action in actions {
+    if action == steps[0].action and goes_on(actions[at + 1..], steps[1..]) { return true }
+    if steps[0].without.has(action) { return false }
+  }
+
+  false
+}
