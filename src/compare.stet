@@ -1,0 +1,154 @@
+// Tells two sequences apart. Different spellings can mean the same, as "horse, then map" does with
+// and without "no horse in between", so this searches for a session on which they disagree.
+import ./action { Action }
+import ./sequence { Step, contains, is_progress }
+
+// A session, and how far it has got with each of the two sequences.
+data Trial { actions: List<Action>, first: List<Bool>, second: List<Bool> }
+
+// Returns a session that contains just one of the two sequences, or none if no session does.
+//
+// The search is breadth first, so the session is a shortest one. Two sessions with the same
+// progress have the same future, so only one of them is explored.
+pub fn find_disagreement(first: [Step], second: [Step]) -> List<Action>? {
+  claim if result is some(actions) { contains(actions, first) != contains(actions, second) }
+  claim if result is none { are_equivalent(first, second) }
+
+  var trials: List<Trial> = [
+    Trial { actions: [], first: sequence.start(first), second: sequence.start(second) },
+  ]
+  var explored = 0
+  while explored < trials.size {
+    invariant 0 <= explored <= trials.size and trials.size > 0 and trials[0].actions.size == 0
+    invariant every each in trials { is_accurate(each, first, second) }
+    invariant every at in 0..explored { is_settled(trials[at], trials, first, second) }
+
+    trial = copy trials[explored]
+    if trial.first[first.size] != trial.second[second.size] {
+      proof sequence.finishing_is_containing(first, trial.actions)
+      proof sequence.finishing_is_containing(second, trial.actions)
+      return trial.actions
+    }
+
+    add_successors(edit trials, trial, first, second)
+    explored += 1
+  }
+
+  proof settled_trials_cover_every_session(trials, first, second)
+  none
+}
+
+fn add_successors(edit trials: List<Trial>, trial: Trial, first: [Step], second: [Step]) {
+  proved require is_accurate(trial, first, second)
+  proved require every each in trials { is_accurate(each, first, second) }
+  claim trials.size >= (old trials).size
+  claim every at in 0..(old trials).size { trials[at] == (old trials)[at] }
+  claim every each in trials { is_accurate(each, first, second) }
+  claim every action: Action { has_successor(trial, action, trials, first, second) }
+
+  for done, action in Action.all {
+    invariant trials.size >= (old trials).size
+    invariant every at in 0..(old trials).size { trials[at] == (old trials)[at] }
+    invariant every each in trials { is_accurate(each, first, second) }
+    invariant every at in 0..done { has_successor(trial, Action.all[at], trials, first, second) }
+
+    next = trial.followed_by(action, first, second)
+    if not trials.any(seen => seen.first == next.first and seen.second == next.second) {
+      trials.push(next)
+    }
+  }
+}
+
+fn Trial.followed_by(self, action: Action, first: [Step], second: [Step]) -> Trial {
+  proved require is_accurate(self, first, second)
+  claim is_accurate(result, first, second) and is_successor(result, self, action, first, second)
+
+  proof sequence.advances(@first, first, @actions, action)
+  proof sequence.advances(@second, second, @actions, action)
+  Trial {
+    actions: @actions + [action],
+    first: sequence.advance(@first, first, action),
+    second: sequence.advance(@second, second, action),
+  }
+}
+
+// No session, of any length, contains one of them and not the other.
+pub spec fn are_equivalent(first: [Step], second: [Step]) -> Bool {
+  every actions: [Action] { contains(actions, first) == contains(actions, second) }
+}
+
+spec fn is_accurate(trial: Trial, first: [Step], second: [Step]) -> Bool {
+  is_progress(trial.first, first, trial.actions)
+    and is_progress(trial.second, second, trial.actions)
+}
+
+spec fn is_successor(
+  next: Trial,
+  trial: Trial,
+  action: Action,
+  first: [Step],
+  second: [Step],
+) -> Bool {
+  follows(next.first, trial.first, first, action)
+    and follows(next.second, trial.second, second, action)
+}
+
+spec fn follows(next: [Bool], progress: [Bool], steps: [Step], action: Action) -> Bool {
+  next.size == steps.size + 1 and every done in 0..next.size {
+    next[done] == sequence.is_next(progress, steps, action, done)
+  }
+}
+
+spec fn has_successor(
+  trial: Trial,
+  action: Action,
+  trials: [Trial],
+  first: [Step],
+  second: [Step],
+) -> Bool {
+  any next in trials { is_successor(next, trial, action, first, second) }
+}
+
+// The sequences agree on this trial, and every action leads from it to one of the trials.
+spec fn is_settled(trial: Trial, trials: [Trial], first: [Step], second: [Step]) -> Bool {
+  is_accurate(trial, first, second)
+    and trial.first[first.size] == trial.second[second.size]
+    and every action: Action { has_successor(trial, action, trials, first, second) }
+}
+
+spec fn stands_for(trial: Trial, actions: [Action], first: [Step], second: [Step]) -> Bool {
+  is_progress(trial.first, first, actions) and is_progress(trial.second, second, actions)
+}
+
+proof fn some_trial_stands_for(actions: [Action], trials: [Trial], first: [Step], second: [Step]) {
+  require trials.size > 0 and trials[0].actions.size == 0
+  require every trial in trials { is_settled(trial, trials, first, second) }
+  claim any trial in trials { stands_for(trial, actions, first, second) }
+
+  if actions.last() is some(last) {
+    before = actions[..actions.size - 1]
+    some_trial_stands_for(before, trials, first, second)
+    prove every trial in trials {
+      every next in trials {
+        if stands_for(trial, before, first, second)
+            and is_successor(next, trial, last, first, second) {
+          stands_for(next, actions, first, second)
+        }
+      }
+    }
+  } else {
+    prove stands_for(trials[0], actions, first, second)
+  }
+}
+
+proof fn settled_trials_cover_every_session(trials: [Trial], first: [Step], second: [Step]) {
+  require trials.size > 0 and trials[0].actions.size == 0
+  require every trial in trials { is_settled(trial, trials, first, second) }
+  claim are_equivalent(first, second)
+
+  prove every actions: [Action] { contains(actions, first) == contains(actions, second) } by {
+    some_trial_stands_for(actions, trials, first, second)
+    sequence.finishing_is_containing(first, actions)
+    sequence.finishing_is_containing(second, actions)
+  }
+}
