@@ -1,0 +1,142 @@
+// One bug hunt: its sessions, its test runs and its reports. The hidden sequence is private to this
+// module, which gives it out only when the case is closed.
+import random
+import ./action { Action }
+import ./compare { are_equivalent }
+import ./mystery { Coincidence, Level, Mystery }
+import ./noise
+import ./parts { Part, parts_of, shows_it_matters }
+import ./sequence { Step, contains, matches }
+
+pub const test_run_count = 4
+
+// How many actions a fresh rebuttal is padded to, so that it doesn't spell out the answer.
+const rebuttal_size = 12
+
+pub type Source = playtest(tester: Text) | test_run | rebuttal
+pub data Session { source: Source, actions: List<Action>, crashed: Bool }
+pub type Status = open | solved | abandoned
+
+// A rejection holds the index of the session that disproves the report.
+pub type Verdict = accepted | rejected(Size)
+
+// `session` is the index of a clean session that shows that the part matters.
+pub data Evidence { part: Part, session: Size }
+pub data Solution { steps: List<Step>, evidence: List<Evidence>, coincidences: List<Coincidence> }
+
+pub type Case {
+  solution: Solution,
+  rng: random.Rng,
+  pub readonly sessions: List<Session>,
+  pub readonly test_runs_left: Size = test_run_count,
+  pub readonly rejections: Size = 0,
+  pub readonly status: Status = :open,
+}
+  // A session crashes exactly when it contains the hidden sequence.
+  claim every session in @sessions {
+    session.crashed == contains(session.actions, @solution.steps)
+  }
+  // Each test run uses up one request, and nothing else does.
+  claim @sessions.count(session => session.source is :test_run) + @test_runs_left == test_run_count
+  // The bug never moves, and sessions are only ever added.
+  claim every method {
+    @solution == old @solution
+      and @sessions.size >= (old @sessions).size
+      and @sessions[..(old @sessions).size] == old @sessions
+  }
+
+pub fn Case.new(level: Level, seed: Int) -> Case {
+  var rng = random.stream(seed, Int(level))
+  invented = mystery.invent(level, edit rng)
+  Case.from_mystery(invented, rng)
+}
+
+fn Case.from_mystery(invented: Mystery, take rng: random.Rng) -> Case {
+  claim result.status is :open and result.test_runs_left == test_run_count
+  claim every part in parts_of(result.solution.steps) {
+    any session in result.sessions {
+      not session.crashed and shows_it_matters(session.actions, result.solution.steps, part)
+    }
+  }
+
+  steps = invented.hidden
+  sessions =
+    invented.playtests.map(playtest => record(:playtest(playtest.tester), playtest.actions, steps))
+  evidence =
+    parts_of(steps).map(part => Evidence { part, session: find_evidence(sessions, steps, part) })
+  Case {
+    solution: Solution { steps, evidence, coincidences: invented.coincidences },
+    rng,
+    sessions,
+  }
+}
+
+fn record(take source: Source, actions: [Action], hidden: [Step]) -> Session {
+  Session { source, actions, crashed: matches(hidden, actions) }
+}
+
+fn find_evidence(sessions: [Session], hidden: [Step], part: Part) -> Size {
+  sessions.find_where(session => shows_it_matters(session.actions, hidden, part))
+    else panic("a mystery has a near miss for every part")
+}
+
+pub fn Case.can_run_test(self) -> Bool { @status is :open and @test_runs_left > 0 }
+
+// Has a tester play exactly this script, and returns the new session's index.
+pub fn Case.run_test(edit self, script: [Action]) -> Size {
+  require @can_run_test()
+  claim result == (old @sessions).size and @sessions.size == result + 1
+  claim @sessions[result].actions == script and @sessions[result].source is :test_run
+
+  @sessions.push(record(:test_run, script, @solution.steps))
+  @test_runs_left -= 1
+  @sessions.size - 1
+}
+
+pub fn Case.submit(edit self, report: [Step]) -> Verdict {
+  require @status is :open
+  claim (result is :accepted) == are_equivalent(report, @solution.steps)
+  claim @status == if result is :accepted { Status.solved } else { Status.open }
+  claim if result is :rejected(index) {
+    index < @sessions.size and disproves(@sessions[index], report)
+  }
+
+  shortest = compare.find_disagreement(report, @solution.steps) else {
+    @status = :solved
+    return :accepted
+  }
+
+  // A session that the player overlooked comes first, since it gives nothing new away.
+  @rejections += 1
+  if @sessions.find_where(session => session.crashed != matches(report, session.actions))
+      is some(index) {
+    return :rejected(index)
+  }
+
+  watched: List<List<Step>> = [report, @solution.steps]
+  actions = noise.pad(shortest, rebuttal_size, watched, edit @rng)
+  @sessions.push(record(:rebuttal, actions, @solution.steps))
+  :rejected(@sessions.size - 1)
+}
+
+// It followed the report and ran clean, or it crashed without following it.
+spec fn disproves(session: Session, report: [Step]) -> Bool {
+  if contains(session.actions, report) { not session.crashed } else { session.crashed }
+}
+
+pub fn Case.give_up(edit self) {
+  require @status is :open
+
+  @status = :abandoned
+}
+
+pub fn Case.revealed(self) -> Solution? {
+  claim (result is none) == (@status is :open)
+
+  if @status is :open { none } else { @solution }
+}
+
+// Each rejected report costs one of three stars, but a solved case always keeps one.
+pub fn Case.stars(self) -> Size {
+  if @status is :abandoned { 0 } else { max(3 - @rejections, 1) }
+}

@@ -1,0 +1,91 @@
+import ./helpers { model_contains, played, sequence_of }
+import ./mystery { Playtest }
+
+// The bug is "horse, no save, map", and in these playtests a goose always comes with the horse.
+fn horse_case() -> Case {
+  playtests = ["hgm", "sghtm", "m", "hg", "ghsm", "mhg"].map(keys => Playtest {
+    tester: "Ann",
+    actions: played(keys),
+  })
+
+  Case.from_mystery(
+    Mystery { hidden: sequence_of("hSm"), coincidences: [], playtests },
+    random.new(1),
+  )
+}
+
+test "the playtests that contain the sequence crash" {
+  expect horse_case().sessions.map(session => session.crashed)
+    == [true, true, false, false, false, false]
+}
+
+test "there are four test runs, and each plays its script" {
+  var hunt = horse_case()
+  for (script, crashes) in [("hm", true), ("gm", false), ("hsm", false), ("hshm", true)] {
+    expect hunt.can_run_test()
+    index = hunt.run_test(played(script))
+    expect hunt.sessions[index]
+      == Session { source: :test_run, actions: played(script), crashed: crashes }
+  }
+
+  expect not hunt.can_run_test() and hunt.stars() == 3
+}
+
+test "the right report is accepted however it's spelled" {
+  var hunt = horse_case()
+  expect hunt.submit(sequence_of(each("hSm", "hHSm"))) is :accepted
+  expect hunt.status is :solved and hunt.stars() == 3 and not hunt.can_run_test()
+}
+
+test "a report that ignores a playtest is sent back with it" {
+  var hunt = horse_case()
+  expect hunt.submit(sequence_of("hm")) == :rejected(4)
+  expect hunt.submit(sequence_of("hgm")) == :rejected(1)
+  expect hunt.sessions.size == 6 and hunt.status is :open
+}
+
+test "a coincidence is sent back with a fresh session, which costs no test run" {
+  var hunt = horse_case()
+  report = sequence_of("gSm")
+  expect hunt.submit(report) == :rejected(6)
+  rebuttal = hunt.sessions[6]
+  expect rebuttal.source is :rebuttal and rebuttal.actions.size == 12
+  expect rebuttal.crashed != model_contains(rebuttal.actions, report)
+  expect hunt.test_runs_left == 4
+}
+
+test "each rejection costs a star, down to one" {
+  var hunt = horse_case()
+  for stars in [2, 1, 1] {
+    _ = hunt.submit(sequence_of("m"))
+    expect hunt.stars() == stars
+  }
+}
+
+test "giving up reveals the sequence and its evidence, and earns nothing" {
+  var hunt = horse_case()
+  expect hunt.revealed() is none
+  hunt.give_up()
+  solution = hunt.revealed() else panic("it's closed")
+  expect solution.steps == sequence_of("hSm") and hunt.stars() == 0
+  expect solution.evidence.map(evidence => evidence.session) == [2, 4, 3, 5]
+}
+
+test "an invented case rejects each near miss and coincidence, and accepts the truth" (
+  level: Level,
+  seed: Int,
+) {
+  var hunt = Case.new(level, seed)
+  solution = copy hunt.solution
+  wrong = solution.evidence.map(evidence => parts.without_part(solution.steps, evidence.part))
+    + solution.coincidences.map(coincidence => coincidence.rival(solution.steps))
+  for report in wrong {
+    :rejected(index) = hunt.submit(report) else panic("a wrong report was accepted")
+    expect hunt.sessions[index].crashed != model_contains(hunt.sessions[index].actions, report)
+  }
+
+  expect hunt.sessions.all(
+    session => session.crashed == model_contains(session.actions, solution.steps)
+  )
+  expect hunt.submit(solution.steps) is :accepted
+}
