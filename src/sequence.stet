@@ -42,6 +42,27 @@ pub fn matches(steps: [Step], actions: [Action]) -> Bool {
   progress[steps.size]
 }
 
+// Returns where each step happens, or none if the session doesn't contain them. If it does more
+// than once, these are the latest places.
+pub fn locate(steps: [Step], actions: [Action]) -> List<Size>? {
+  var history = List<List<Bool>>(), progress = start(steps)
+  for action in actions {
+    history.push(progress)
+    progress = advance(progress, steps, action)
+  }
+
+  if not progress[steps.size] { return none }
+  var places = List<Size>(), left = steps.size
+  for at, action in reverse actions {
+    if left > 0 and history[at][left - 1] and steps[left - 1].action == action {
+      places.push(at)
+      left -= 1
+    }
+  }
+
+  places.reversed()
+}
+
 // A match is followed through a session as its *progress*: item `done` says whether that many steps
 // have happened, with the next one still allowed. Several items can be true at once, and all are
 // needed, because a banned action may spoil the furthest attempt and leave another.

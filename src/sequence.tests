@@ -28,3 +28,23 @@ test "matching agrees with trying every place" (steps: List<FewStep>, actions: L
   session: List<Action> = actions.first_items(30).map(action => action)
   expect matches(sequence, session) == model_contains(session, sequence)
 }
+
+test "the places of a match skip a spoiled attempt" {
+  expect locate(sequence_of("hSmb"), played("hmsmb")) is some([0, 1, 4])
+}
+
+test "the places of a match hold its steps, with no ban between them" (
+  steps: List<FewStep>,
+  actions: List<FewActions>,
+) {
+  sequence = widened(steps.first_items(4))
+  session: List<Action> = actions.first_items(30).map(action => action)
+  found = locate(sequence, session)
+  expect (found is not none) == model_contains(session, sequence)
+  places = found else return
+  expect places.map(place => session[place]) == sequence.map(step => step.action)
+  for k in 1..places.size {
+    expect places[k - 1] < places[k]
+    expect not session[places[k - 1] + 1..places[k]].any(action => sequence[k].without.has(action))
+  }
+}

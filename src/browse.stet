@@ -1,0 +1,60 @@
+// What a filter makes of the sessions: the counts, and the lists that the player browses.
+import ./case { Session }
+import ./sequence { Step, contains, matches }
+
+// Of the crashed sessions, or of the clean ones: how many there are, and how many match.
+pub data Count { matching: Size, total: Size }
+pub data Tally { crashed: Count, clean: Count }
+
+pub fn tally(sessions: [Session], filter: [Step]) -> Tally {
+  claim result.crashed.matching
+    == sessions.count(each => each.crashed and contains(each.actions, filter))
+  claim result.clean.matching
+    == sessions.count(each => not each.crashed and contains(each.actions, filter))
+  claim result.crashed.total == sessions.count(each => each.crashed)
+  claim result.clean.total == sessions.count(each => not each.crashed)
+
+  Tally {
+    crashed: count(sessions, filter, crashed: true),
+    clean: count(sessions, filter, crashed: false),
+  }
+}
+
+fn count(sessions: [Session], filter: [Step], crashed: Bool) -> Count {
+  Count {
+    matching: sessions.count(
+      session => session.crashed == crashed and matches(filter, session.actions)
+    ),
+    total: sessions.count(session => session.crashed == crashed),
+  }
+}
+
+pub fn Tally.missed_crashes(self) -> Size { @crashed.total - @crashed.matching }
+
+// The unexplained sessions are the ones that would disprove the filter as a report.
+pub table Shelf | title: Str {
+  matching      | "Matching"
+  left_out      | "Left out"
+  unexplained   | "Unexplained"
+}
+
+pub fn Shelf.next(self) -> Shelf { Shelf.all[(Int(self) + 1) % Shelf.all.size] }
+
+fn Shelf.holds(self, session: Session, filter: [Step]) -> Bool {
+  is_match = matches(filter, session.actions)
+  match self {
+    :matching => is_match
+    :left_out => not is_match
+    :unexplained => is_match != session.crashed
+  }
+}
+
+// Returns the indexes of the sessions on this shelf, newest first.
+pub fn Shelf.listing(self, sessions: [Session], filter: [Step]) -> List<Size> {
+  var indexes = List<Size>()
+  for index, session in reverse sessions {
+    if @holds(session, filter) { indexes.push(index) }
+  }
+
+  indexes
+}
