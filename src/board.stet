@@ -1,0 +1,93 @@
+// The main screen: the filter with its counts, the sessions and the actions.
+import extra/term_ui as ui
+import extra/tui { Run, Style }
+import ./app { App }
+import ./browse { Count, Shelf }
+import ./case { Session }
+import ./sequence { Step }
+import ./widgets { line, muted, run }
+
+pub fn show(edit app: App) {
+  filter_panel(app)
+  ui.row(height: :fill, () => {
+    ui.panel("Sessions", width: :fill, () => session_list(edit app))
+    ui.panel("Actions", width: :fixed(21), padding: (1, 0), () => {
+      widgets.action_legend()
+      ui.spacer()
+      line([run("S ", Style { ..widgets.ban_style, bold: true }), run("no save between", muted)])
+      ui.label("(any capital)", style: muted)
+    })
+  })
+
+  widgets.key_bar([("←→", "edit"), ("↑↓ Enter", "read"), ("Tab", "list"), ("q", "quit")])
+
+  widgets.edit_keys(edit app.filter, allows_bans: true)
+  if ui.is_pressed(:enter) { app.read_selected() }
+  if ui.is_pressed(:tab) { app.next_shelf() }
+  if ui.is_pressed(:char('q')) { ui.quit() }
+}
+
+fn filter_panel(app: App) {
+  tally = app.tally()
+  ui.panel("Filter", padding: (1, 0), () => {
+    widgets.draft_line(app.filter, "Type an action's letter to add a step")
+    count_bar("Crashed", tally.crashed, widgets.crash_style)
+    count_bar("Clean", tally.clean, widgets.clean_style)
+    ui.label(" {advice(app)}", style: widgets.notice)
+  })
+}
+
+// One cell for each session, so that a single stray one can be seen.
+fn count_bar(title: Str, count: Count, style: Style) {
+  line([
+    run(" {title.pad_end(8)}", style),
+    run("{count.matching} of {count.total}".pad_start(8) + "  ", widgets.bold),
+    run("■".repeat(count.matching), style),
+    run("·".repeat(count.total - count.matching), muted),
+  ])
+}
+
+fn advice(app: App) -> Text {
+  tally = app.tally()
+  if app.filter.steps().is_empty() {
+    "Find the steps that every crash has, and no clean session has."
+  } else if tally.missed_crashes() > 0 {
+    "This misses {tally.missed_crashes().with_noun("crash", "crashes")}, so something in it is wrong."
+  } else if tally.clean.matching > 0 {
+    "Every crash matches. Now rule out {tally.clean.matching.with_noun("clean session", "clean sessions")}."
+  } else {
+    "This fits every session. Cause, or coincidence?"
+  }
+}
+
+fn session_list(edit app: App) {
+  (filter, listing) = (app.filter.steps(), app.listing())
+  line(Shelf.all.map(shelf => {
+    size = shelf.listing(app.hunt.sessions, filter).size
+    run(
+      " {shelf.title} {size} ",
+      if shelf == app.shelf { Style { bold: true, reverse: true } } else { muted },
+    )
+  }))
+
+  ui.separator()
+  if listing.is_empty() { return ui.label(" No sessions here.", style: muted) }
+  app.selected = ui.list("sessions", listing.size, app.selected, row => {
+    line(session_row(listing[row], app.hunt.sessions[listing[row]], filter))
+  })
+}
+
+fn session_row(index: Size, session: Session, filter: [Step]) -> List<Run> {
+  var runs: List<Run> = [
+    run(" {widgets.session_name(index)} ", muted),
+    run(widgets.author(session).pad_end(9)),
+    widgets.outcome(session),
+    run(" "),
+  ]
+  places = sequence.locate(filter, session.actions) else []
+  for at, action in session.actions {
+    runs.extend([run(" "), run("{action.key}", widgets.role_style(action, filter, places.has(at)))])
+  }
+
+  runs
+}

@@ -1,0 +1,64 @@
+// The screen for reading one session, with the filter's steps marked in it.
+import extra/term_ui as ui
+import ./app { App }
+import ./case { Session }
+import ./sequence { Step }
+import ./story
+import ./widgets { line, muted, run }
+
+pub fn show(edit app: App, index: Size) {
+  session = copy app.hunt.sessions[index]
+  filter = app.filter.steps()
+  ui.panel(
+    "Session {widgets.session_name(index)} · {widgets.author(session)}",
+    height: :fill,
+    padding: (1, 0),
+    () => {
+      ui.text(summary(session, filter), style: widgets.notice)
+      ui.separator()
+      ui.scroll("log {index}", () => log(session, index, filter))
+    },
+  )
+  widgets.key_bar([("←→", "other sessions"), ("↑↓", "scroll"), ("Esc", "back")])
+
+  if ui.is_pressed(:left) { app.read_neighbor(-1) }
+  if ui.is_pressed(:right) { app.read_neighbor(1) }
+  if ui.is_pressed(:escape) or ui.is_pressed(:enter) or ui.is_pressed(:char('q')) {
+    app.screen = :board
+  }
+}
+
+fn summary(session: Session, filter: [Step]) -> Text {
+  if filter.is_empty() {
+    return if session.crashed { "This session crashed." } else { "This session ran clean." }
+  }
+
+  contrast(sequence.matches(filter, session.actions), session.crashed)
+}
+
+table contrast(is_match: Bool, crashed: Bool) -> Str {
+  true  | true  => "This session has your steps, and it crashed."
+  true  | false => "This session has your steps, yet it ran clean."
+  false | true  => "This session doesn't have your steps, yet it crashed."
+  false | false => "This session doesn't have your steps, and it ran clean."
+}
+
+fn log(session: Session, index: Size, filter: [Step]) {
+  places = sequence.locate(filter, session.actions) else []
+  for at, action in session.actions {
+    step = places.find(at)
+    style = widgets.role_style(action, filter, step is not none)
+    line([
+      run("{at + 1}".pad_start(3) + "  ", muted),
+      run(action.name, style),
+      run(" ".repeat(8 - action.name.size) + story.log_line(action, index, at).pad_end(38)),
+      run(if step is some(number) { "◀ step {number + 1}" } else { "" }, widgets.step_style),
+    ])
+  }
+
+  line([
+    run("     "),
+    widgets.outcome(session),
+    run("   {story.ending(session, index)}", widgets.bold),
+  ])
+}
