@@ -4,7 +4,7 @@ import ./case { Case }
 import ./draft { Draft }
 import ./mystery { Level }
 
-pub type Screen = board | reading(session: Size)
+pub type Screen = board | reading(session: Size) | scripting
 
 pub data App {
   level: Level,
@@ -12,6 +12,7 @@ pub data App {
   hunt: Case,
   screen: Screen = :board,
   filter: Draft = Draft.new(),
+  script: Draft = Draft.new(),  // The test run that's being written.
   shelf: Shelf = :matching,
   selected: Size = 0,  // A row of the shelf's listing.
 }
@@ -39,4 +40,24 @@ pub fn App.read_neighbor(edit self, offset: Int) {
     @selected += offset
     @read_selected()
   }
+}
+
+pub fn App.start_script(edit self) {
+  if not @hunt.can_run_test() { return }
+  @script = Draft.new(@filter.actions().map(action => :step(action)))
+  @screen = :scripting
+}
+
+// An empty script would only waste a run.
+pub fn App.run_script(edit self) {
+  if @script.tokens.is_empty() { return }
+  index = @hunt.run_test(@script.actions())
+  @select(index)
+  @screen = :reading(index)
+}
+
+// Moves to a session, on a shelf that lists it.
+fn App.select(edit self, index: Size) {
+  while not @listing().has(index) { @next_shelf() }
+  @selected = @listing().find(index) else panic("the listing has it")
 }

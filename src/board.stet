@@ -11,7 +11,7 @@ pub fn show(edit app: App) {
   filter_panel(app)
   ui.row(height: :fill, () => {
     ui.panel("Sessions", width: :fill, () => session_list(edit app))
-    ui.panel("Actions", width: :fixed(21), padding: (1, 0), () => {
+    ui.panel("Actions", width: :fixed(widgets.legend_width), padding: (1, 0), () => {
       widgets.action_legend()
       ui.spacer()
       line([run("S ", Style { ..widgets.ban_style, bold: true }), run("no save between", muted)])
@@ -19,11 +19,18 @@ pub fn show(edit app: App) {
     })
   })
 
-  widgets.key_bar([("←→", "edit"), ("↑↓ Enter", "read"), ("Tab", "list"), ("q", "quit")])
+  widgets.key_bar([
+    ("←→", "edit"),
+    ("↑↓ Enter", "read"),
+    ("Tab", "list"),
+    ("r", "test run"),
+    ("q", "quit"),
+  ])
 
   widgets.edit_keys(edit app.filter, allows_bans: true)
   if ui.is_pressed(:enter) { app.read_selected() }
   if ui.is_pressed(:tab) { app.next_shelf() }
+  if ui.is_pressed(:char('r')) { app.start_script() }
   if ui.is_pressed(:char('q')) { ui.quit() }
 }
 

@@ -3,6 +3,8 @@
 import extra/term_ui as ui
 import ./app { App }
 import ./board
+import ./case
+import ./lab
 import ./mystery { Level }
 import ./reader
 import ./widgets { muted, notice, run }
@@ -11,6 +13,7 @@ pub fn show(edit app: App) {
   header(app)
   match app.screen {
     :board => board.show(edit app)
+    :scripting => lab.show(edit app)
     :reading(index) => reader.show(edit app, index)
   }
 }
@@ -22,5 +25,14 @@ fn header(app: App) {
       run(" Case {app.number} · {app.level.name} ({Int(app.level) + 1}/{Level.all.size})", muted),
     ])
     ui.spacer()
+    widgets.line([
+      run("Test runs ", muted),
+      run(gauge(app.hunt.test_runs_left, case.test_run_count, "●", "○"), notice),
+      run(" "),
+    ])
   })
+}
+
+fn gauge(count: Size, total: Size, full: Str, empty: Str) -> Text {
+  full.repeat(count) + empty.repeat(total - count)
 }

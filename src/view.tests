@@ -76,3 +76,23 @@ test "Enter does nothing in an empty list" {
   var player = Player.new()
   expect player.press("mSh\t\t\r").contains("No sessions here")
 }
+
+test "a test run starts from the filter's steps, and joins the counts" {
+  var player = Player.new()
+  expect player.press("mShr").contains(" map   horse ┃")
+  result = player.press("\r")
+  expect result.contains("Test run") and result.contains("CRASH") and result.contains("●●●○")
+  expect player.press(escape).contains("25 of 25")
+
+  expect player.press("r{left}s\r").contains("doesn't have your steps, and it ran clean")
+  expect player.press(escape).contains("0 of 49")
+  expect player.app.listing()[player.app.selected] == 73
+}
+
+test "a canceled or empty script costs no run, and a fifth is refused" {
+  var player = Player.new()
+  expect player.press("r\r").contains("Request a test run")
+  expect player.press("h{escape}").contains("●●●●")
+  expect player.press("rh\r\r".repeat(4) + "r").contains("○○○○")
+  expect player.app.screen is :board and player.app.hunt.sessions.size == 76
+}

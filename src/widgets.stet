@@ -16,6 +16,8 @@ pub const ban_style = Style { color: :magenta }
 pub const crash_style = Style { color: :red, bold: true }
 pub const clean_style = Style { color: :green }
 
+pub const legend_width = 21
+
 // How many columns stay in view to the right of the cursor, when a draft is scrolled sideways.
 const cursor_margin = 4
 
