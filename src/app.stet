@@ -1,10 +1,16 @@
 // The state of the interface, and what the player can do to it. It knows nothing about the screen.
 import ./browse { Shelf, Tally }
-import ./case { Case }
+import ./case { Case, Solution }
 import ./draft { Draft }
 import ./mystery { Level }
 
-pub type Screen = board | reading(session: Size) | scripting
+pub type Screen =
+  | board
+  | reading(session: Size)
+  | scripting
+  | reporting
+  | rejected(session: Size)  // Shows the session that disproves the report.
+  | debrief                  // The case is closed.
 
 pub data App {
   level: Level,
@@ -54,6 +60,25 @@ pub fn App.run_script(edit self) {
   index = @hunt.run_test(@script.actions())
   @select(index)
   @screen = :reading(index)
+}
+
+pub fn App.start_report(edit self) {
+  if not @filter.steps().is_empty() { @screen = :reporting }
+}
+
+pub fn App.submit(edit self) {
+  match @hunt.submit(@filter.steps()) {
+    :accepted => @screen = :debrief
+    :rejected(index) => {
+      @shelf = :unexplained
+      @select(index)
+      @screen = :rejected(index)
+    }
+  }
+}
+
+pub fn App.solution(self) -> Solution {
+  @hunt.revealed() else panic("only a closed case is debriefed")
 }
 
 // Moves to a session, on a shelf that lists it.

@@ -2,7 +2,7 @@
 import extra/term_ui as ui
 import extra/tui { Run, Style }
 import ./app { App }
-import ./browse { Count, Shelf }
+import ./browse { Count, Shelf, Tally }
 import ./case { Session }
 import ./sequence { Step }
 import ./widgets { line, muted, run }
@@ -24,6 +24,7 @@ pub fn show(edit app: App) {
     ("↑↓ Enter", "read"),
     ("Tab", "list"),
     ("r", "test run"),
+    ("!", "report"),
     ("q", "quit"),
   ])
 
@@ -31,6 +32,7 @@ pub fn show(edit app: App) {
   if ui.is_pressed(:enter) { app.read_selected() }
   if ui.is_pressed(:tab) { app.next_shelf() }
   if ui.is_pressed(:char('r')) { app.start_script() }
+  if ui.is_pressed(:char('!')) { app.start_report() }
   if ui.is_pressed(:char('q')) { ui.quit() }
 }
 
@@ -40,7 +42,7 @@ fn filter_panel(app: App) {
     widgets.draft_line(app.filter, "Type an action's letter to add a step")
     count_bar("Crashed", tally.crashed, widgets.crash_style)
     count_bar("Clean", tally.clean, widgets.clean_style)
-    ui.label(" {advice(app)}", style: widgets.notice)
+    ui.label(" {advice(app, tally)}", style: widgets.notice)
   })
 }
 
@@ -54,16 +56,19 @@ fn count_bar(title: Str, count: Count, style: Style) {
   ])
 }
 
-fn advice(app: App) -> Text {
-  tally = app.tally()
+fn advice(app: App, tally: Tally) -> Text {
   if app.filter.steps().is_empty() {
     "Find the steps that every crash has, and no clean session has."
   } else if tally.missed_crashes() > 0 {
-    "This misses {tally.missed_crashes().with_noun("crash", "crashes")}, so something in it is wrong."
+    crashes = tally.missed_crashes().with_noun("crash", "crashes")
+    "This misses {crashes}, so something in it is wrong."
   } else if tally.clean.matching > 0 {
-    "Every crash matches. Now rule out {tally.clean.matching.with_noun("clean session", "clean sessions")}."
+    sessions = tally.clean.matching.with_noun("clean session", "clean sessions")
+    "Every crash matches. Now rule out {sessions}."
+  } else if app.hunt.can_run_test() {
+    "This fits every session. Coincidence? Test it with r, or report it with !"
   } else {
-    "This fits every session. Cause, or coincidence?"
+    "This fits every session, and no test runs are left. Report it with !"
   }
 }
 

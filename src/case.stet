@@ -9,6 +9,7 @@ import ./parts { Part, parts_of, shows_it_matters }
 import ./sequence { Step, contains, matches }
 
 pub const test_run_count = 4
+pub const most_stars = 3
 
 // How many actions a fresh rebuttal is padded to, so that it doesn't spell out the answer.
 const rebuttal_size = 12
@@ -136,7 +137,7 @@ pub fn Case.revealed(self) -> Solution? {
   if @status is :open { none } else { @solution }
 }
 
-// Each rejected report costs one of three stars, but a solved case always keeps one.
+// Each rejected report costs a star, but a solved case always keeps one.
 pub fn Case.stars(self) -> Size {
-  if @status is :abandoned { 0 } else { max(3 - @rejections, 1) }
+  if @status is :abandoned { 0 } else { max(most_stars - @rejections, 1) }
 }

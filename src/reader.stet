@@ -1,5 +1,6 @@
 // The screen for reading one session, with the filter's steps marked in it.
 import extra/term_ui as ui
+import extra/tui { Run }
 import ./app { App }
 import ./case { Session }
 import ./sequence { Step }
@@ -7,25 +8,35 @@ import ./story
 import ./widgets { line, muted, run }
 
 pub fn show(edit app: App, index: Size) {
-  session = copy app.hunt.sessions[index]
-  filter = app.filter.steps()
-  ui.panel(
-    "Session {widgets.session_name(index)} · {widgets.author(session)}",
-    height: :fill,
-    padding: (1, 0),
-    () => {
-      ui.text(summary(session, filter), style: widgets.notice)
-      ui.separator()
-      ui.scroll("log {index}", () => log(session, index, filter))
-    },
-  )
+  (session, filter) = (app.hunt.sessions[index], app.filter.steps())
+  page(session, index, filter, run(summary(session, filter), widgets.notice))
   widgets.key_bar([("←→", "other sessions"), ("↑↓", "scroll"), ("Esc", "back")])
 
   if ui.is_pressed(:left) { app.read_neighbor(-1) }
   if ui.is_pressed(:right) { app.read_neighbor(1) }
-  if ui.is_pressed(:escape) or ui.is_pressed(:enter) or ui.is_pressed(:char('q')) {
-    app.screen = :board
-  }
+  if widgets.is_dismissed() { app.screen = :board }
+}
+
+pub fn show_rejection(edit app: App, index: Size) {
+  (session, filter) = (app.hunt.sessions[index], app.filter.steps())
+  page(
+    session,
+    index,
+    filter,
+    run("Report rejected. {summary(session, filter)}", widgets.crash_style),
+  )
+  widgets.key_bar([("↑↓", "scroll"), ("Esc", "back to work")])
+
+  if widgets.is_dismissed() { app.screen = :board }
+}
+
+fn page(session: Session, index: Size, filter: [Step], headline: Run) {
+  title = "Session {widgets.session_name(index)} · {widgets.author(session)}"
+  ui.panel(title, height: :fill, padding: (1, 0), () => {
+    ui.styled_text([headline])
+    ui.separator()
+    ui.scroll("log {index}", () => log(session, index, filter))
+  })
 }
 
 fn summary(session: Session, filter: [Step]) -> Text {

@@ -1,6 +1,7 @@
 // The words of the imaginary game. They're only decoration, and hold no clues.
 import ./action { Action }
 import ./case { Session }
+import ./sequence { Step }
 
 table log_lines(action: Action) -> [Str; 3] {
   :bell   => ["Rang the bell. Nobody came.", "Rang the bell and woke the abbot.", "Rang the bell, a little flat."]
@@ -43,5 +44,18 @@ pub fn ending(session: Session, index: Size) -> Text {
     crash_endings[index % crash_endings.size]
   } else {
     clean_endings[index % clean_endings.size]
+  }
+}
+
+// What the developers say once they know the steps.
+pub fn diagnosis(steps: [Step]) -> Text {
+  require not steps.is_empty()
+
+  (first, last) = (steps[0].action, steps[steps.size - 1].action)
+  match (Int(first) + Int(last)) % 4 {
+    0 => "The {first.name} code freed some memory that the {last.name} code was still fond of."
+    1 => "The {last.name} turned out to be a subclass of the {first.name}. Nobody knows why."
+    2 => "The {first.name} and the {last.name} shared a global variable called temp2."
+    else => "The {first.name} code left a TODO, and the {last.name} code tripped over it."
   }
 }

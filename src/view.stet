@@ -7,6 +7,7 @@ import ./case
 import ./lab
 import ./mystery { Level }
 import ./reader
+import ./report
 import ./widgets { muted, notice, run }
 
 pub fn show(edit app: App) {
@@ -15,6 +16,12 @@ pub fn show(edit app: App) {
     :board => board.show(edit app)
     :scripting => lab.show(edit app)
     :reading(index) => reader.show(edit app, index)
+    :reporting => {
+      board.show(edit app)
+      report.confirm(edit app)
+    }
+    :rejected(index) => reader.show_rejection(edit app, index)
+    :debrief => report.debrief(edit app)
   }
 }
 
@@ -28,7 +35,7 @@ fn header(app: App) {
     widgets.line([
       run("Test runs ", muted),
       run(gauge(app.hunt.test_runs_left, case.test_run_count, "●", "○"), notice),
-      run(" "),
+      run("  {gauge(app.hunt.stars(), case.most_stars, "★", "☆")} ", notice),
     ])
   })
 }

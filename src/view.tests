@@ -96,3 +96,30 @@ test "a canceled or empty script costs no run, and a fifth is refused" {
   expect player.press("rh\r\r".repeat(4) + "r").contains("○○○○")
   expect player.app.screen is :board and player.app.hunt.sessions.size == 76
 }
+
+test "the right report closes the case" {
+  var player = Player.new()
+  dialog = player.press("mSh!")
+  expect dialog.contains("1. open the map") and dialog.contains("don't save the game")
+  verdict = player.press("\r")
+  expect verdict.contains("Report accepted") and verdict.contains("★★★")
+}
+
+test "a rejected report opens the session that disproves it" {
+  var player = Player.new()
+  too_loose = player.press("mh!\r")
+  expect too_loose.contains("Report rejected. This session has your steps, yet it ran clean.")
+  expect too_loose.contains("★★☆")
+  too_tight = player.press("{escape}{left}Sg!\r")
+  expect too_tight.contains(
+    "Report rejected. This session doesn't have your steps, yet it crashed."
+  )
+  expect too_tight.contains("★☆☆")
+}
+
+test "a report needs a step, and can be called off" {
+  var player = Player.new()
+  expect not player.press("S!").contains("File this")
+  expect player.press("h!g{escape}").contains("★★★")
+  expect player.app.screen is :board and player.app.filter.actions() == [:horse]
+}

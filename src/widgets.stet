@@ -88,6 +88,10 @@ pub fn edit_keys(edit draft: Draft, allows_bans: Bool) {
   if ui.is_pressed(:char('x')) { draft = Draft.new() }
 }
 
+pub fn is_dismissed() -> Bool {
+  ui.is_pressed(:escape) or ui.is_pressed(:enter) or ui.is_pressed(:char('q'))
+}
+
 pub fn action_legend() {
   for action in Action.all {
     line([run("{action.key} ", Style { ..step_style, bold: true }), run(action.phrase)])
