@@ -8,9 +8,16 @@ pub type Screen =
   | board
   | reading(session: Size)
   | scripting
-  | reporting
+  | asking(Question)
   | rejected(session: Size)  // Shows the session that disproves the report.
   | debrief                  // The case is closed.
+  | evidence                 // Shows the session that's selected in the debrief.
+
+pub table Question | title: Str              | warning: Str {
+  report           | "File this bug report?" | "A rejected report costs a star."
+  give_up          | "Give up on this case?" | "You'll see the answer, and get no stars."
+  quit             | "Quit?"                 | "Your work on this case won't be saved."
+}
 
 pub data App {
   level: Level,
@@ -20,7 +27,7 @@ pub data App {
   filter: Draft = Draft.new(),
   script: Draft = Draft.new(),  // The test run that's being written.
   shelf: Shelf = :matching,
-  selected: Size = 0,  // A row of the shelf's listing.
+  selected: Size = 0,  // A row of the shelf's listing, or of the debrief's evidence.
 }
 
 pub fn App.new(level: Level, number: u32) -> App {
@@ -63,12 +70,12 @@ pub fn App.run_script(edit self) {
 }
 
 pub fn App.start_report(edit self) {
-  if not @filter.steps().is_empty() { @screen = :reporting }
+  if not @filter.steps().is_empty() { @screen = :asking(:report) }
 }
 
 pub fn App.submit(edit self) {
   match @hunt.submit(@filter.steps()) {
-    :accepted => @screen = :debrief
+    :accepted => @start_debrief()
     :rejected(index) => {
       @shelf = :unexplained
       @select(index)
@@ -76,6 +83,27 @@ pub fn App.submit(edit self) {
     }
   }
 }
+
+pub fn App.give_up(edit self) {
+  @hunt.give_up()
+  @start_debrief()
+}
+
+fn App.start_debrief(edit self) {
+  @screen = :debrief
+  @selected = 0
+}
+
+// Solving a case earns a promotion, if there's one left.
+pub fn App.next_level(self) -> Level {
+  if @hunt.status is :solved and Level.all.get(Int(@level) + 1) is some(harder) {
+    harder
+  } else {
+    @level
+  }
+}
+
+pub fn App.next_case(edit self) { self = App.new(@next_level(), @number +% 1) }
 
 pub fn App.solution(self) -> Solution {
   @hunt.revealed() else panic("only a closed case is debriefed")

@@ -25,6 +25,7 @@ pub fn show(edit app: App) {
     ("Tab", "list"),
     ("r", "test run"),
     ("!", "report"),
+    ("n", "give up"),
     ("q", "quit"),
   ])
 
@@ -33,7 +34,8 @@ pub fn show(edit app: App) {
   if ui.is_pressed(:tab) { app.next_shelf() }
   if ui.is_pressed(:char('r')) { app.start_script() }
   if ui.is_pressed(:char('!')) { app.start_report() }
-  if ui.is_pressed(:char('q')) { ui.quit() }
+  if ui.is_pressed(:char('n')) { app.screen = :asking(:give_up) }
+  if ui.is_pressed(:char('q')) { app.screen = :asking(:quit) }
 }
 
 fn filter_panel(app: App) {

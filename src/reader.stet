@@ -1,6 +1,6 @@
 // The screen for reading one session, with the filter's steps marked in it.
 import extra/term_ui as ui
-import extra/tui { Run }
+import extra/tui { Run, Style }
 import ./app { App }
 import ./case { Session }
 import ./sequence { Step }
@@ -8,8 +8,7 @@ import ./story
 import ./widgets { line, muted, run }
 
 pub fn show(edit app: App, index: Size) {
-  (session, filter) = (app.hunt.sessions[index], app.filter.steps())
-  page(session, index, filter, run(summary(session, filter), widgets.notice))
+  filtered_page(app, index, "", widgets.notice)
   widgets.key_bar([("←→", "other sessions"), ("↑↓", "scroll"), ("Esc", "back")])
 
   if ui.is_pressed(:left) { app.read_neighbor(-1) }
@@ -18,25 +17,26 @@ pub fn show(edit app: App, index: Size) {
 }
 
 pub fn show_rejection(edit app: App, index: Size) {
-  (session, filter) = (app.hunt.sessions[index], app.filter.steps())
-  page(
-    session,
-    index,
-    filter,
-    run("Report rejected. {summary(session, filter)}", widgets.crash_style),
-  )
+  filtered_page(app, index, "Report rejected. ", widgets.crash_style)
   widgets.key_bar([("↑↓", "scroll"), ("Esc", "back to work")])
 
   if widgets.is_dismissed() { app.screen = :board }
 }
 
-fn page(session: Session, index: Size, filter: [Step], headline: Run) {
+// `steps` colors the actions, and the ones at `places` are marked.
+pub fn page(session: Session, index: Size, steps: [Step], places: [Size], headline: Run) {
   title = "Session {widgets.session_name(index)} · {widgets.author(session)}"
   ui.panel(title, height: :fill, padding: (1, 0), () => {
     ui.styled_text([headline])
     ui.separator()
-    ui.scroll("log {index}", () => log(session, index, filter))
+    ui.scroll("log {index}", () => log(session, index, steps, places))
   })
+}
+
+fn filtered_page(app: App, index: Size, prefix: Str, style: Style) {
+  (session, filter) = (app.hunt.sessions[index], app.filter.steps())
+  places = sequence.locate(filter, session.actions) else []
+  page(session, index, filter, places, run(prefix + summary(session, filter), style))
 }
 
 fn summary(session: Session, filter: [Step]) -> Text {
@@ -54,16 +54,18 @@ table contrast(is_match: Bool, crashed: Bool) -> Str {
   false | false => "This session doesn't have your steps, and it ran clean."
 }
 
-fn log(session: Session, index: Size, filter: [Step]) {
-  places = sequence.locate(filter, session.actions) else []
+fn log(session: Session, index: Size, steps: [Step], places: [Size]) {
   for at, action in session.actions {
     step = places.find(at)
-    style = widgets.role_style(action, filter, step is not none)
+    style = widgets.role_style(action, steps, step is not none)
     line([
       run("{at + 1}".pad_start(3) + "  ", muted),
       run(action.name, style),
       run(" ".repeat(8 - action.name.size) + story.log_line(action, index, at).pad_end(38)),
-      run(if step is some(number) { "◀ step {number + 1}" } else { "" }, widgets.step_style),
+      run(
+        if step is some(number) { "◀ {number + 1} of {places.size}" } else { "" },
+        widgets.step_style,
+      ),
     ])
   }
 

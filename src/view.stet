@@ -4,10 +4,11 @@ import extra/term_ui as ui
 import ./app { App }
 import ./board
 import ./case
+import ./debrief
+import ./dialogs
 import ./lab
 import ./mystery { Level }
 import ./reader
-import ./report
 import ./widgets { muted, notice, run }
 
 pub fn show(edit app: App) {
@@ -16,12 +17,13 @@ pub fn show(edit app: App) {
     :board => board.show(edit app)
     :scripting => lab.show(edit app)
     :reading(index) => reader.show(edit app, index)
-    :reporting => {
+    :asking(question) => {
       board.show(edit app)
-      report.confirm(edit app)
+      dialogs.ask(edit app, question)
     }
     :rejected(index) => reader.show_rejection(edit app, index)
-    :debrief => report.debrief(edit app)
+    :debrief => debrief.show(edit app)
+    :evidence => debrief.show_evidence(edit app)
   }
 }
 

@@ -1,5 +1,6 @@
 // These tests play the game with no terminal. The bug in the first intern case is "mSh": open the
 // map, and then mount a horse with no save in between.
+import ./draft
 
 const down = "\x1b[B"
 const right = "\x1b[C"
@@ -17,6 +18,18 @@ fn Player.new(level: Level = :intern, number: u32 = 1, size: (Int, Int) = (80, 2
 fn Player.press(edit self, keys: Str) -> Text {
   @terminal.send_keys(keys, uses_alt: false)
   @terminal.render((edit provider) => with ui.View = edit provider { show(edit @app) }).text()
+}
+
+// The keys that type the hidden sequence, found by giving up on a copy of the case.
+fn answer_keys(app: App) -> Text {
+  var spoiled = copy app
+  spoiled.give_up()
+  draft.tokens_of(spoiled.solution().steps)
+    .map(token => match token {
+      :step(action) => "{action.key}"
+      :ban(action) => "{action.key.upper_ascii()}"
+    })
+    .join("")
 }
 
 test "the counts and the advice follow the filter as it's typed" {
@@ -67,8 +80,8 @@ test "the reader marks the filter's steps, and goes back to the same row" {
   var player = Player.new()
   page = player.press("mSh{down}\r")
   expect page.contains("has your steps, and it crashed")
-  expect page.lines().any(line => line.contains(" map ") and line.contains("◀ step 1"))
-  expect page.lines().any(line => line.contains(" horse ") and line.contains("◀ step 2"))
+  expect page.lines().any(line => line.contains(" map ") and line.contains("◀ 1 of 2"))
+  expect page.lines().any(line => line.contains(" horse ") and line.contains("◀ 2 of 2"))
   expect player.press(escape).contains("Filter") and player.app.selected == 1
 }
 
@@ -122,4 +135,42 @@ test "a report needs a step, and can be called off" {
   expect not player.press("S!").contains("File this")
   expect player.press("h!g{escape}").contains("★★★")
   expect player.app.screen is :board and player.app.filter.actions() == [:horse]
+}
+
+test "giving up shows the answer, and a clean session for each part" {
+  var player = Player.new(each(Level.all))
+  debrief = player.press("n\r")
+  expect debrief.contains("Someone else found it") and debrief.contains("☆☆☆")
+  solution = player.app.solution()
+  expect debrief.count("was a coincidence") == player.app.level.coincidences
+  for evidence in solution.evidence {
+    expect debrief.contains("{widgets.session_name(evidence.session)} clean")
+    page = player.press("\r")
+    expect page.contains("Session {widgets.session_name(evidence.session)}")
+      and page.contains("ran clean")
+    _ = player.press("{escape}{down}")
+  }
+}
+
+test "only a solved case leads to a harder one" {
+  var player = Player.new()
+  expect player.press("mSh!\rn").contains("Case 2 · tester")
+  next = player.press("n\rn")
+  expect next.contains("Case 3 · tester") and next.contains("★★★") and next.contains("24 of 24")
+}
+
+test "the hardest level and the last case number still have a next case" {
+  var player = Player.new(:legend, u32.max_value())
+  _ = player.press("{answer_keys(player.app)}!\r")
+  expect player.app.hunt.status is :solved
+  expect player.press("n").contains("Case 0 · legend")
+}
+
+test "quitting in the middle of a case asks first" {
+  var player = Player.new()
+  expect player.press("q").contains("Quit?")
+  _ = player.press(escape)
+  expect not player.terminal.has_quit()
+  _ = player.press("q\r")
+  expect player.terminal.has_quit()
 }

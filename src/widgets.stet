@@ -98,6 +98,16 @@ pub fn action_legend() {
   }
 }
 
+pub fn numbered_steps(steps: [Step]) {
+  for at, step in steps {
+    for banned in step.without { ui.label("     don't {banned.phrase}", style: ban_style) }
+
+    line([run(" {at + 1}. ", muted), run(step.action.phrase, step_style)])
+  }
+
+  line([run(" →  ", muted), run("CRASH", crash_style)])
+}
+
 // A row of keys, each with what it does.
 pub fn key_bar(keys: [(Str, Str)]) {
   var runs = List<Run>()

@@ -31,7 +31,7 @@ fn main() {
   wait_for(terminal, edit screen, "24 of 24")
   terminal.add("hSm".bytes)
   wait_for(terminal, edit screen, "no save   map")
-  terminal.add("q".bytes)
+  terminal.add("q\r".bytes)
 
   // Read to the end, since it can't end while the terminal's buffer is full.
   while tasks.limit_waits(10s, () => terminal.next()) is not none {}

@@ -1,0 +1,72 @@
+// The screen that closes a case: the true steps, and the session that shows why each part matters.
+import extra/term_ui as ui
+import ./app { App }
+import ./case { Solution }
+import ./mystery { Coincidence }
+import ./parts { Part }
+import ./reader
+import ./sequence { Step }
+import ./story
+import ./widgets { line, muted, notice, run }
+
+pub fn show(edit app: App) {
+  solution = app.solution()
+  title = if app.hunt.status is :solved { "Report accepted" } else { "Someone else found it" }
+  ui.panel(title, padding: (1, 0), border_style: notice, () => {
+    ui.text(story.diagnosis(solution.steps), style: notice)
+    for coincidence in solution.coincidences { ui.text(confession(coincidence)) }
+  })
+
+  ui.row(height: :fill, () => {
+    ui.panel("Steps to reproduce", width: :fixed(32), () => widgets.numbered_steps(solution.steps))
+    ui.panel("Why each part matters", width: :fill, () => evidence_list(edit app, solution))
+  })
+
+  widgets.key_bar([
+    ("↑↓ Enter", "read"),
+    ("n", "next case ({app.next_level().name})"),
+    ("q", "quit"),
+  ])
+
+  if ui.is_pressed(:enter) { app.screen = :evidence }
+  if ui.is_pressed(:char('n')) { app.next_case() }
+  if ui.is_pressed(:char('q')) { ui.quit() }
+}
+
+pub fn show_evidence(edit app: App) {
+  solution = app.solution()
+  evidence = solution.evidence[app.selected]
+  session = app.hunt.sessions[evidence.session]
+  places = sequence.locate(parts.without_part(solution.steps, evidence.part), session.actions)
+    else panic("evidence has every other part")
+  headline = "This session ran clean: it has everything, but {flaw(evidence.part, solution.steps)}."
+  reader.page(session, evidence.session, solution.steps, places, run(headline, notice))
+  widgets.key_bar([("↑↓", "scroll"), ("Esc", "back")])
+
+  if widgets.is_dismissed() { app.screen = :debrief }
+}
+
+fn evidence_list(edit app: App, solution: Solution) {
+  app.selected = ui.list("evidence", solution.evidence.size, app.selected, row => {
+    evidence = solution.evidence[row]
+    line([
+      run(" {widgets.session_name(evidence.session)} ", muted),
+      widgets.outcome(app.hunt.sessions[evidence.session]),
+      run(" {flaw(evidence.part, solution.steps)}"),
+    ])
+  })
+}
+
+// How a near miss gets this part wrong.
+fn flaw(part: Part, steps: [Step]) -> Text {
+  match part {
+    :step(at) => "without step {at + 1} ({steps[at].action.name})"
+    :ban(at, banned) => "with {banned.name} between {at} and {at + 1}"
+    :order(at) => "with {at} and {at + 1} swapped"
+  }
+}
+
+fn confession(coincidence: Coincidence) -> Text {
+  (bystander, culprit) = (coincidence.bystander.name, coincidence.culprit.name)
+  "The {bystander} was a coincidence. It only happened to go with the {culprit}."
+}
