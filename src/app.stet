@@ -6,6 +6,7 @@ import ./mystery { Level }
 
 pub type Screen =
   | board
+  | briefing
   | reading(session: Size)
   | scripting
   | asking(Question)

@@ -20,12 +20,12 @@ pub fn show(edit app: App) {
   })
 
   widgets.key_bar([
-    ("←→", "edit"),
-    ("↑↓ Enter", "read"),
+    ("Enter", "read"),
     ("Tab", "list"),
     ("r", "test run"),
     ("!", "report"),
     ("n", "give up"),
+    ("?", "help"),
     ("q", "quit"),
   ])
 
@@ -35,6 +35,7 @@ pub fn show(edit app: App) {
   if ui.is_pressed(:char('r')) { app.start_script() }
   if ui.is_pressed(:char('!')) { app.start_report() }
   if ui.is_pressed(:char('n')) { app.screen = :asking(:give_up) }
+  if ui.is_pressed(:char('?')) { app.screen = :briefing }
   if ui.is_pressed(:char('q')) { app.screen = :asking(:quit) }
 }
 

@@ -42,6 +42,7 @@ fn run_on_screen(edit app: App) -> ui.Ending {
 fn main() -> u8 {
   options = cli.read<Options>("repro") catch e { return cli.report(e) }
   var app = App.new(options.level, options.number else u32(1 + Random.below(random_case_count)))
+  app.screen = :briefing
   ending = run_on_screen(edit app) catch e {
     return io.report(1, "repro: can't use the terminal: {e}")
   }

@@ -13,7 +13,7 @@ with Env = FakeEnv.new(),
 test "q quits, and the terminal is put back" {
   // If the q were lost, the program would rightly keep running.
   run_as_written()
-  Stdin.after(1s, "h")
+  Stdin.after(1s, "\rh")
   Stdin.after(2s, "q\r")
   expect main() == 0 and Terminal.mode is :normal
   expect Stdout.out.contains("STEPS TO REPRODUCE")
@@ -40,7 +40,7 @@ test "it says so if there's no terminal" {
 test "the options choose the case" {
   run_as_written()
   Env.arguments = ["--level", "lead", "--case", "42"]
-  Stdin.after(1s, "q\r")
+  Stdin.after(1s, "\rq\r")
   expect main() == 0 and Stdout.out.contains("Case 42 · lead")
 }
 

@@ -6,6 +6,7 @@ import ./board
 import ./case
 import ./debrief
 import ./dialogs
+import ./help
 import ./lab
 import ./mystery { Level }
 import ./reader
@@ -15,6 +16,7 @@ pub fn show(edit app: App) {
   header(app)
   match app.screen {
     :board => board.show(edit app)
+    :briefing => help.show(edit app)
     :scripting => lab.show(edit app)
     :reading(index) => reader.show(edit app, index)
     :asking(question) => {

@@ -174,3 +174,11 @@ test "quitting in the middle of a case asks first" {
   _ = player.press("q\r")
   expect player.terminal.has_quit()
 }
+
+test "the briefing fits on the screen, and leaves the filter alone" {
+  var player = Player.new()
+  board = player.press("mh")
+  briefing = player.press("?g")
+  expect briefing.contains("Goose of Destiny") and briefing.contains("show this page, quit")
+  expect player.press("\r") == board
+}
