@@ -76,9 +76,19 @@ fn record(take source: Source, actions: [Action], hidden: [Step]) -> Session {
   Session { source, actions, crashed: matches(hidden, actions) }
 }
 
+// A session can be a near miss in several ways at once, so this prefers the least ambiguous.
 fn find_evidence(sessions: [Session], hidden: [Step], part: Part) -> Size {
-  sessions.find_where(session => shows_it_matters(session.actions, hidden, part))
+  claim result < sessions.size and shows_it_matters(sessions[result].actions, hidden, part)
+
+  candidates = List
+    .filled_by(sessions.size, index => index)
+    .filter(index => shows_it_matters(sessions[index].actions, hidden, part))
+  candidates.min_by(index => ambiguity(sessions[index].actions, hidden))
     else panic("a mystery has a near miss for every part")
+}
+
+fn ambiguity(actions: [Action], hidden: [Step]) -> Size {
+  parts_of(hidden).count(part => shows_it_matters(actions, hidden, part))
 }
 
 pub fn Case.can_run_test(self) -> Bool { @status is :open and @test_runs_left > 0 }

@@ -89,3 +89,10 @@ test "an invented case rejects each near miss and coincidence, and accepts the t
   )
   expect hunt.submit(solution.steps) is :accepted
 }
+
+test "the evidence for a part is a session that gets only that part wrong, if there's one" {
+  playtests = ["mh", "hsm", "h", "m"].map(keys => Playtest { tester: "Ann", actions: played(keys) })
+  invented = Mystery { hidden: sequence_of("hSm"), coincidences: [], playtests }
+  hunt = Case.from_mystery(invented, random.new(1))
+  expect hunt.solution.evidence.map(evidence => evidence.session) == [3, 1, 2, 0]
+}

@@ -39,7 +39,7 @@ pub fn show_evidence(edit app: App) {
   session = app.hunt.sessions[evidence.session]
   places = sequence.locate(parts.without_part(solution.steps, evidence.part), session.actions)
     else panic("evidence has every other part")
-  headline = "This session ran clean: it has everything, but {flaw(evidence.part, solution.steps)}."
+  headline = "With every other part, but {flaw(evidence.part, solution.steps)}, this ran clean."
   reader.page(session, evidence.session, solution.steps, places, run(headline, notice))
   widgets.key_bar([("↑↓", "scroll"), ("Esc", "back")])
 
