@@ -36,6 +36,7 @@ pub table Shelf | title: Str {
   matching      | "Matching"
   left_out      | "Left out"
   unexplained   | "Unexplained"
+  crashes       | "Crashes"
 }
 
 pub fn Shelf.next(self) -> Shelf { Shelf.all[(Int(self) + 1) % Shelf.all.size] }
@@ -46,6 +47,7 @@ fn Shelf.holds(self, session: Session, filter: [Step]) -> Bool {
     :matching => is_match
     :left_out => not is_match
     :unexplained => is_match != session.crashed
+    :crashes => session.crashed
   }
 }
 

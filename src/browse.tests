@@ -17,6 +17,7 @@ test "each shelf lists its sessions, newest first" {
   filter = sequence_of("gm")
   expect Shelf.matching.listing(sample(), filter) == [4, 2]
   expect Shelf.left_out.listing(sample(), filter) == [3, 1, 0]
+  expect Shelf.crashes.listing(sample(), filter) == [2, 0]
   expect Shelf.unexplained.listing(sample(), filter) == [4, 0]
   expect Shelf.unexplained.listing(sample(), sequence_of("hSm")).is_empty()
 }

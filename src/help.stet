@@ -10,7 +10,7 @@ const keys = [
   ("b c d f …", "add a step to the filter. A capital bans that action"),
   ("← → Bksp x", "move in the filter, erase one piece, clear it all"),
   ("↑ ↓ Enter", "choose a session and read it"),
-  ("Tab", "list the matching, left out or unexplained sessions"),
+  ("Tab", "switch lists. Unexplained sessions contradict the filter"),
   ("r", "request a fresh test run, to rule out a coincidence"),
   ("!", "file the filter as your bug report"),
   ("n  ?  q", "give up the case, show this page, quit"),
@@ -23,7 +23,7 @@ pub fn show(edit app: App) {
     )
     ui.label("")
     ui.text(
-      "Build a filter that matches every crash, and no clean session. Typing h S m, for example, makes this one:"
+      "Build a filter that matches every crash, and no clean session. Typing hSm, for example, makes this one:"
     )
     ui.label("")
     widgets.draft_line(Draft.new(example), "")

@@ -54,6 +54,8 @@ test "Tab goes through the lists" {
   left_out = player.press("\t")
   expect left_out.contains("clean") and not left_out.contains("CRASH")
   expect player.press("\t").contains("No sessions here")
+  crashes = player.press("\t")
+  expect crashes.contains("CRASH") and not crashes.contains("clean")
   expect player.press("\t") == matching
 }
 
