@@ -45,7 +45,7 @@ pub fn invent(level: Level, edit rng: random.Rng) -> Mystery {
   var names = copy testers
   rng.shuffle(edit names)
   for _ in 0..crash_count {
-    actions = mystery.play(level, mystery.outline(none, edit rng), [], edit rng)
+    actions = mystery.play(level, mystery.outline(none, edit rng), none, edit rng)
     mystery.playtests.push(Playtest { tester: names[rng.below(unlucky_count)], actions })
   }
 
@@ -54,14 +54,9 @@ pub fn invent(level: Level, edit rng: random.Rng) -> Mystery {
   for count in 0..near_miss_count + stray_count {
     actions = if count < near_miss_count {
       flaw = all_parts[count % all_parts.size]
-      mystery.play(
-        level,
-        mystery.outline(flaw, edit rng),
-        [parts.without_part(hidden, flaw)],
-        edit rng,
-      )
+      mystery.play(level, mystery.outline(flaw, edit rng), flaw, edit rng)
     } else {
-      mystery.play(level, [], [], edit rng)
+      mystery.play(level, [], none, edit rng)
     }
 
     mystery.playtests.push(Playtest { tester: names[rng.below(names.size)], actions })
@@ -143,15 +138,29 @@ fn Mystery.with_bystander(self, part: Part, action: Action, edit rng: random.Rng
   if rng.chance(0.5) { [action, coincidence.bystander] } else { [coincidence.bystander, action] }
 }
 
-// Fills out an outline, keeping its outcome, its coincidences and whatever else is `watched`.
+// Fills out an outline, keeping its outcome under every explanation. A near miss also stays one
+// under each, or a player who followed a bystander could find that its part doesn't matter.
 fn Mystery.play(
   self,
   level: Level,
   outline: [Action],
-  take watched: List<List<Step>>,
+  flaw: Part?,
   edit rng: random.Rng,
 ) -> List<Action> {
-  watched.push(@hidden)
-  for coincidence in @coincidences { watched.push(coincidence.rival(@hidden)) }
+  var watched = @explanations()
+  if flaw is some(part) {
+    watched += watched.map(steps => parts.without_part(steps, part))
+  }
+
   noise.pad(outline, rng.between(level.longest / 2 + 1, level.longest), watched, edit rng)
+}
+
+// The hidden sequence, with every combination of bystanders in place of their culprits.
+fn Mystery.explanations(self) -> List<List<Step>> {
+  var explanations: List<List<Step>> = [@hidden]
+  for coincidence in @coincidences {
+    explanations += explanations.map(steps => coincidence.rival(steps))
+  }
+
+  explanations
 }
