@@ -184,3 +184,58 @@ test "the briefing fits on the screen, and leaves the filter alone" {
   expect briefing.contains("Goose of Destiny") and briefing.contains("show this page, quit")
   expect player.press("\r") == board
 }
+
+const every_key = [
+  "m",
+  "h",
+  "S",
+  "g",
+  "x",
+  "r",
+  "!",
+  "n",
+  "?",
+  "q",
+  "\r",
+  "\r",
+  "\r",
+  "\t",
+  "mSh!\r",
+  down,
+  left,
+  right,
+  escape,
+  backspace,
+  "\x1b[A",
+  "\x1b[3~",
+  "\x1b[F",
+]
+
+test "no keys at any size crash the game, change a session or reveal an open case" (
+  choices: List<u8>,
+  columns: u8,
+  rows: u8,
+) {
+  var player = Player.new(size: (Int(columns), Int(rows)))
+  for choice in choices.first_items(40) {
+    before = copy player.app
+    _ = player.press(every_key[choice % every_key.size])
+    hunt = player.app.hunt
+    expect (player.app.screen is :debrief | :evidence) == (hunt.status is not :open)
+    if player.app.number == before.number {
+      expect hunt.sessions.first_items(before.hunt.sessions.size) == before.hunt.sessions
+    }
+  }
+}
+
+test "keys that arrive together do what they do one at a time" (choices: List<u8>) {
+  // Without q, since keys that arrive behind a quit are rightly dropped.
+  keys = choices.first_items(30)
+    .map(choice => Text(every_key[choice % every_key.size]))
+    .filter(key => key != "q")
+  var steady = Player.new(), hasty = Player.new()
+  for key in keys { _ = steady.press(key) }
+  _ = hasty.press(keys.join(""))
+  expect hasty.app.filter == steady.app.filter and hasty.app.screen == steady.app.screen
+  expect hasty.app.hunt.sessions == steady.app.hunt.sessions
+}

@@ -1,6 +1,5 @@
 // Types into the built program, PROGRAM, on a terminal of its own, and checks what it draws.
-//
-// Keep this to starting, a key or two and quitting. Test whole screens with a ui.Session.
+// It plays a random case, with a filter, a test run and a report far longer than any real one.
 import exec
 import net
 import settings
@@ -10,7 +9,7 @@ import extra/tui
 // Plays the program's output on `screen`, which is a terminal emulator, until that shows `text`.
 fn wait_for(terminal: net.Conn, edit screen: tui.Pane, text: Str) {
   while not screen.frame(0).text().contains(text) {
-    output = tasks.limit_waits(10s, () => terminal.next()) catch _ { none }
+    output = tasks.limit_waits(60s, () => terminal.next()) catch _ { none }
     _ = screen.push(output else panic("it didn't show {text}, but {screen.frame(0).text()}"))
   }
 }
@@ -33,9 +32,24 @@ fn main() {
   wait_for(terminal, edit screen, "24 of 24")
   terminal.add("hSm".bytes)
   wait_for(terminal, edit screen, "no save   map")
-  terminal.add("q\r".bytes)
+
+  // Typing goes in batches, since the program stops reading while nobody reads what it draws.
+  for _ in 0..10 {
+    terminal.add(("bCdFg".repeat(20) + "?").bytes)
+    wait_for(terminal, edit screen, "Briefing")
+    terminal.add("\r".bytes)
+    wait_for(terminal, edit screen, "misses 24 crashes")
+  }
+
+  terminal.add("r\r".bytes)
+  wait_for(terminal, edit screen, "Session #73")
+  terminal.add("\r!\r".bytes)
+  wait_for(terminal, edit screen, "Report rejected")
+  terminal.add("\rn\r".bytes)
+  wait_for(terminal, edit screen, "Why each part matters")
+  terminal.add("q".bytes)
 
   // Read to the end, since it can't end while the terminal's buffer is full.
-  while tasks.limit_waits(10s, () => terminal.next()) is not none {}
+  while tasks.limit_waits(60s, () => terminal.next()) is not none {}
   if not exec.wait_for_end(child) is :exited(0) { panic("it didn't end cleanly") }
 }
