@@ -56,16 +56,6 @@ pub fn Draft.steps(self) -> List<Step> {
 // The plainest session that contains the draft's sequence.
 pub fn Draft.actions(self) -> List<Action> { step_actions(@tokens) }
 
-pub fn tokens_of(steps: [Step]) -> List<Token> {
-  var tokens = List<Token>()
-  for step in steps {
-    for banned in step.without { tokens.push(:ban(banned)) }
-    tokens.push(:step(step.action))
-  }
-
-  tokens
-}
-
 fn step_actions(tokens: [Token]) -> List<Action> {
   tokens.filter_map(token => if token is :step(action) { some(action) } else { none })
 }

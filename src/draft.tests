@@ -1,4 +1,4 @@
-import ./helpers { played, sequence_of }
+import ./helpers { played, sequence_of, tokens_of }
 
 // A capital is a ban, < and > move the cursor, - is Backspace and x is Delete.
 fn typed(keys: Str) -> Draft {

@@ -1,5 +1,6 @@
 // Shorthand for tests, and a slow model of matching that's written from the spec's words.
 import ./action { Action }
+import ./draft { Token }
 import ./sequence { Step }
 
 // Few actions, so that generated steps and sessions often overlap.
@@ -51,4 +52,14 @@ fn goes_on(actions: [Action], steps: [Step]) -> Bool {
   }
 
   false
+}
+
+pub fn tokens_of(steps: [Step]) -> List<Token> {
+  var tokens = List<Token>()
+  for step in steps {
+    for banned in step.without { tokens.push(:ban(banned)) }
+    tokens.push(:step(step.action))
+  }
+
+  tokens
 }

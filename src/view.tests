@@ -1,6 +1,6 @@
 // These tests play the game with no terminal. The bug in the first intern case is "mSh": open the
 // map, and then mount a horse with no save in between.
-import ./draft
+import ./helpers
 
 const down = "\x1b[B"
 const right = "\x1b[C"
@@ -24,7 +24,7 @@ fn Player.press(edit self, keys: Str) -> Text {
 fn answer_keys(app: App) -> Text {
   var spoiled = copy app
   spoiled.give_up()
-  draft.tokens_of(spoiled.solution().steps)
+  helpers.tokens_of(spoiled.solution().steps)
     .map(token => match token {
       :step(action) => "{action.key}"
       :ban(action) => "{action.key.upper_ascii()}"
