@@ -13,3 +13,16 @@
 5. A rejected report comes with a session that disproves it.
 6. The counts tell the truth: they count just the sessions that contain my filter.
 7. I get the test runs that I was promised, and no more, and the tester does just what I asked.
+
+## Other rules
+- A ban covers only the actions strictly between its two steps. One good attempt in a session is enough, however many others were spoiled.
+- A ban that lacks a step on either side is shown in parentheses, and is left out of the filter and the report.
+- A report needs at least one step, and a test run at least one action. Neither has an upper limit.
+- A rejection shows a session that's already in the case if one disproves the report. Otherwise the developers add a fresh one, which costs no test run.
+- Test runs and fresh rebuttals join the lists and the counts. Lists show the newest session first.
+- A case starts with three stars. A solved one keeps at least one, and one that's given up gets none. Test runs cost no stars, and reports are unlimited.
+- A closed case shows the hidden sequence, its coincidences, and a clean session for each part.
+- The next case has the next number. It stays at the same level after giving up, and at legend.
+- Each case starts with 24 crashed and 48 clean playtests. Hidden sequences have two to five steps and one to three bans, and at legend one action is two of the steps.
+- The wording of a log line and the tester's name hold no clue to the sequence.
+- Nothing is saved between runs.
