@@ -19,7 +19,6 @@ pub fn find_disagreement(first: [Step], second: [Step]) -> List<Action>? {
   ]
   var explored = 0
   while explored < trials.size {
-    invariant 0 <= explored <= trials.size and trials.size > 0 and trials[0].actions.size == 0
     invariant every each in trials { is_accurate(each, first, second) }
     invariant every at in 0..explored { is_settled(trials[at], trials, first, second) }
 
@@ -47,9 +46,6 @@ fn add_successors(edit trials: List<Trial>, trial: Trial, first: [Step], second:
   claim every action: Action { has_successor(trial, action, trials, first, second) }
 
   for done, action in Action.all {
-    invariant trials.size >= (old trials).size
-    invariant every at in 0..(old trials).size { trials[at] == (old trials)[at] }
-    invariant every each in trials { is_accurate(each, first, second) }
     invariant every at in 0..done { has_successor(trial, Action.all[at], trials, first, second) }
 
     next = trial.followed_by(action, first, second)
@@ -63,8 +59,6 @@ fn Trial.followed_by(self, action: Action, first: [Step], second: [Step]) -> Tri
   proved require is_accurate(self, first, second)
   claim is_accurate(result, first, second) and is_successor(result, self, action, first, second)
 
-  proof sequence.advances(@first, first, @actions, action)
-  proof sequence.advances(@second, second, @actions, action)
   Trial {
     actions: @actions + [action],
     first: sequence.advance(@first, first, action),
@@ -136,8 +130,6 @@ proof fn some_trial_stands_for(actions: [Action], trials: [Trial], first: [Step]
         }
       }
     }
-  } else {
-    prove stands_for(trials[0], actions, first, second)
   }
 }
 
@@ -149,6 +141,8 @@ proof fn settled_trials_cover_every_session(trials: [Trial], first: [Step], seco
   prove every actions: [Action] { contains(actions, first) == contains(actions, second) } by {
     some_trial_stands_for(actions, trials, first, second)
     sequence.finishing_is_containing(first, actions)
+
+    // The session shares that trial's progress in both sequences, and the trial is settled.
     sequence.finishing_is_containing(second, actions)
   }
 }

@@ -17,8 +17,6 @@ pub fn pad(
 
   var padded = copy actions
   for _ in 0..size * tries_per_action {
-    invariant every steps in watched { contains(padded, steps) == contains(actions, steps) }
-
     if padded.size >= size { break }
     action = Action.all[rng.below(Action.all.size)]
     at = rng.below(padded.size + 1)

@@ -34,7 +34,6 @@ pub fn matches(steps: [Step], actions: [Action]) -> Bool {
   for at, action in actions {
     invariant is_progress(progress, steps, actions[..at])
 
-    proof advances(progress, steps, actions[..at], action)
     progress = advance(progress, steps, action)
   }
 

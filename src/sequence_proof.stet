@@ -25,13 +25,6 @@ spec fn spoils(action: Action, steps: [Step], done: Int) -> Bool {
   0 < done < steps.size and steps[done].without.has(action)
 }
 
-pub proof fn advances(progress: [Bool], steps: [Step], actions: [Action], action: Action) {
-  require is_progress(progress, steps, actions)
-  claim every done in 0..progress.size {
-    is_next(progress, steps, action, done) == has_reached(done, steps, actions + [action])
-  }
-}
-
 // An attempt is live if its steps have happened, and nothing since has ruled out the next one.
 spec fn is_live(places: [Int], steps: [Step], actions: [Action]) -> Bool {
   are_steps_at(places, actions, steps)
