@@ -96,3 +96,22 @@ test "the evidence for a part is a session that gets only that part wrong, if th
   hunt = Case.from_mystery(invented, random.new(1))
   expect hunt.solution.evidence.map(evidence => evidence.session) == [3, 1, 2, 0]
 }
+
+fn fingerprint(level: Level) -> u32 {
+  var hash: u32 = 0
+  for number in 1..=20 {
+    hunt = Case.new(level, number)
+    for byte in "{hunt.sessions} {hunt.solution}".bytes { hash = hash *% 31 +% u32(byte) }
+  }
+
+  hash
+}
+
+// Players pass case numbers on, so a change to the generator mustn't deal them other cases.
+test fingerprint {
+  :intern => 1_027_409_695
+  :tester => 1_230_033_700
+  :senior => 3_980_456_369
+  :lead   => 4_059_225_891
+  :legend => 2_587_994_457
+}
