@@ -53,10 +53,37 @@ fn Shelf.holds(self, session: Session, filter: [Step]) -> Bool {
 
 // Returns the indexes of the sessions on this shelf, newest first.
 pub fn Shelf.listing(self, sessions: [Session], filter: [Step]) -> List<Size> {
+  claim every index in result { index < sessions.size }
+  claim every index, session in sessions { result.has(index) == belongs(session, self, filter) }
+  claim every row in 1..result.size { result[row - 1] > result[row] }
+  claim result.size == sessions.count(session => belongs(session, self, filter))
+
   var indexes = List<Size>()
   for index, session in reverse sessions {
     if @holds(session, filter) { indexes.push(index) }
   }
 
   indexes
+}
+
+pub spec fn belongs(session: Session, shelf: Shelf, filter: [Step]) -> Bool {
+  has_steps = contains(session.actions, filter)
+  match shelf {
+    :matching => has_steps
+    :left_out => not has_steps
+    :unexplained => if session.crashed { not has_steps } else { has_steps }
+    :crashes => session.crashed
+  }
+}
+
+// Each list is as long as the counts above it say.
+pub proof fn lists_agree_with_counts(sessions: [Session], filter: [Step]) {
+  spec counts = tally(sessions, filter)
+  claim Shelf.matching.listing(sessions, filter).size
+    == counts.crashed.matching + counts.clean.matching
+  claim Shelf.left_out.listing(sessions, filter).size
+    == counts.missed_crashes() + counts.clean.total - counts.clean.matching
+  claim Shelf.unexplained.listing(sessions, filter).size
+    == counts.missed_crashes() + counts.clean.matching
+  claim Shelf.crashes.listing(sessions, filter).size == counts.crashed.total
 }

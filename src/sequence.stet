@@ -44,15 +44,28 @@ pub fn matches(steps: [Step], actions: [Action]) -> Bool {
 // Returns where each step happens, or none if the session doesn't contain them. If it does more
 // than once, these are the latest places.
 pub fn locate(steps: [Step], actions: [Action]) -> List<Size>? {
+  claim (result is not none) == contains(actions, steps)
+  claim if result is some(places) {
+    places.size == steps.size and are_steps_at(places, actions, steps)
+  }
+
   var history = List<List<Bool>>(), progress = start(steps)
-  for action in actions {
+  for at, action in actions {
+    invariant is_progress(progress, steps, actions[..at]) and history.size == at
+    invariant every seen in 0..at { is_progress(history[seen], steps, actions[..seen]) }
+
     history.push(progress)
     progress = advance(progress, steps, action)
   }
 
+  proof finishing_is_containing(steps, actions)
   if not progress[steps.size] { return none }
   var places = List<Size>(), left = steps.size
   for at, action in reverse actions {
+    invariant 0 <= left and left + places.size == steps.size
+    invariant has_reached(left, steps, actions[..at])
+    invariant are_last_steps_at(places, at, actions, steps)
+
     if left > 0 and history[at][left - 1] and steps[left - 1].action == action {
       places.push(at)
       left -= 1

@@ -79,3 +79,23 @@ pub proof fn finishing_is_containing(steps: [Step], actions: [Action]) {
     no_attempt_is_missed(places, steps, actions)
   }
 }
+
+// The last steps happen at these places, which run backward and go no further than `from`. Nothing
+// between `from` and the earliest of them rules it out.
+spec fn are_last_steps_at(places: [Int], from: Int, actions: [Action], steps: [Step]) -> Bool {
+  0 <= from
+    and places.size <= steps.size
+    and every k in 0..places.size {
+      from <= places[k] < actions.size and actions[places[k]] == steps[steps.size - 1 - k].action
+    }
+    and every k in 1..places.size {
+      places[k] < places[k - 1] and every at in places[k] + 1..places[k - 1] {
+        not steps[steps.size - k].without.has(actions[at])
+      }
+    }
+    and if places.size > 0 {
+      every at in from..places[places.size - 1] {
+        not spoils(actions[at], steps, steps.size - places.size)
+      }
+    }
+}
