@@ -5,7 +5,7 @@ import ./action { Action }
 import ./compare { are_equivalent }
 import ./mystery { Coincidence, Level, Mystery }
 import ./noise
-import ./parts { Part, parts_of, shows_it_matters }
+import ./parts { Part, is_near_miss, is_part, parts_of, shows_it_matters }
 import ./sequence { Step, contains, matches }
 
 pub const test_run_count = 4
@@ -37,6 +37,8 @@ pub type Case {
   claim every session in @sessions {
     session.crashed == contains(session.actions, @solution.steps)
   }
+  // Every part of that sequence has a clean session that shows that it matters.
+  claim is_backed_by(@solution, @sessions)
   // Each test run uses up one request, and nothing else does.
   claim @sessions.count(session => session.source is :test_run) + @test_runs_left == test_run_count
   // The bug never moves, and sessions are only ever added.
@@ -46,6 +48,21 @@ pub type Case {
       and @sessions[..(old @sessions).size] == old @sessions
   }
 
+// The evidence lists just the parts of the steps, each with a clean session that lacks only that.
+pub spec fn is_backed_by(solution: Solution, sessions: [Session]) -> Bool {
+  every part: Part {
+    if is_part(part, solution.steps) {
+      any each in solution.evidence { each.part == part }
+    }
+  }
+    and every each in solution.evidence {
+      is_part(each.part, solution.steps)
+        and each.session < sessions.size
+        and not sessions[each.session].crashed
+        and is_near_miss(sessions[each.session].actions, solution.steps, each.part)
+    }
+}
+
 pub fn Case.new(level: Level, seed: Int) -> Case {
   var rng = random.stream(seed, Int(level))
   invented = mystery.invent(level, edit rng)
@@ -54,11 +71,6 @@ pub fn Case.new(level: Level, seed: Int) -> Case {
 
 fn Case.from_mystery(invented: Mystery, take rng: random.Rng) -> Case {
   claim result.status is :open and result.test_runs_left == test_run_count
-  claim every part in parts_of(result.solution.steps) {
-    any session in result.sessions {
-      not session.crashed and shows_it_matters(session.actions, result.solution.steps, part)
-    }
-  }
 
   steps = invented.hidden
   sessions =
@@ -78,7 +90,8 @@ fn record(take source: Source, actions: [Action], hidden: [Step]) -> Session {
 
 // A session can be a near miss in several ways at once, so this prefers the least ambiguous.
 fn find_evidence(sessions: [Session], hidden: [Step], part: Part) -> Size {
-  claim result < sessions.size and shows_it_matters(sessions[result].actions, hidden, part)
+  proved require is_part(part, hidden)
+  claim result < sessions.size and is_near_miss(sessions[result].actions, hidden, part)
 
   candidates = List
     .filled_by(sessions.size, index => index)
@@ -143,6 +156,7 @@ pub fn Case.give_up(edit self) {
 
 pub fn Case.revealed(self) -> Solution? {
   claim (result is none) == (@status is :open)
+  claim if result is some(solution) { solution == @solution and is_backed_by(solution, @sessions) }
 
   if @status is :open { none } else { @solution }
 }

@@ -34,6 +34,17 @@ pub fn show(edit app: App) {
 }
 
 pub fn show_evidence(edit app: App) {
+  // The page is a clean session of the case that lacks only the part that's selected.
+  claim before reader.page(session, index, steps, _, _) {
+    (old app).hunt.revealed() is some(solution)
+      and steps == solution.steps
+      and (old app).hunt.sessions.get(index) == session
+      and not session.crashed
+      and solution.evidence.get((old app).selected) is some(evidence)
+      and index == evidence.session
+      and parts.is_near_miss(session.actions, steps, evidence.part)
+  }
+
   solution = app.solution()
   evidence = solution.evidence[app.selected]
   session = app.hunt.sessions[evidence.session]

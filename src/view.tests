@@ -1,6 +1,7 @@
 // These tests play the game with no terminal. The bug in the first intern case is "mSh": open the
 // map, and then mount a horse with no save in between.
 import ./helpers
+import ./sequence { Step }
 
 const down = "\x1b[B"
 const right = "\x1b[C"
@@ -238,4 +239,43 @@ test "keys that arrive together do what they do one at a time" (choices: List<u8
   _ = hasty.press(keys.join(""))
   expect hasty.app.filter == steady.app.filter and hasty.app.screen == steady.app.screen
   expect hasty.app.hunt.sessions == steady.app.hunt.sessions
+}
+
+// Each flaw in the debrief's words, with a sequence that has all the other parts. It's written
+// without the parts module, so that a slip in that one shows.
+fn flaws_of(steps: [Step]) -> List<(Text, List<Step>)> {
+  var flaws = List<(Text, List<Step>)>()
+  for at, step in steps {
+    var shorter = steps[..at] + steps[at + 1..]
+    if at < shorter.size { shorter[at].without += step.without }
+    flaws.push(("without step {at + 1} ({step.action.name})", shorter))
+    if at == 0 { continue }
+
+    var swapped = copy steps
+    (swapped[at - 1].action, swapped[at].action) = (step.action, steps[at - 1].action)
+    flaws.push(("with {at} and {at + 1} swapped", swapped))
+    for banned in step.without {
+      var looser = copy steps
+      looser[at].without = step.without.filter(other => other != banned)
+      flaws.push(("with {banned.name} between {at} and {at + 1}", looser))
+    }
+  }
+
+  flaws
+}
+
+test "the debrief names every part, beside a session that has all but that part" (
+  level: Level,
+  number: u32,
+) {
+  var player = Player.new(level, number)
+  rows = player.press("n\r").lines().filter_map(line => line.cut('#').1.map(row => Text(row)))
+  steps = player.app.solution().steps
+  expect rows.size == flaws_of(steps).size
+  for (flaw, rest) in flaws_of(steps) {
+    row = rows.first_where(each => each.contains(" clean {flaw} ")) else panic("no row says {flaw}")
+    name = row.cut(' ').0.to_int() else panic("a row begins with its session's number")
+    actions = player.app.hunt.sessions[name - 1].actions
+    expect helpers.model_contains(actions, rest) and not helpers.model_contains(actions, steps)
+  }
 }
