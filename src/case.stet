@@ -64,13 +64,22 @@ pub spec fn is_backed_by(solution: Solution, sessions: [Session]) -> Bool {
 }
 
 pub fn Case.new(level: Level, seed: Int) -> Case {
+  // Making a case never stops the game.
+  claim never panics
+  claim terminates
+  claim result.status is :open and result.test_runs_left == 4 and result.rejections == 0
+
   var rng = random.stream(seed, Int(level))
   invented = mystery.invent(level, edit rng)
   Case.from_mystery(invented, rng)
 }
 
 fn Case.from_mystery(invented: Mystery, take rng: random.Rng) -> Case {
-  claim result.status is :open and result.test_runs_left == test_run_count
+  proved require invented.has_near_misses()
+  claim never panics
+  claim result.status is :open
+    and result.test_runs_left == test_run_count
+    and result.rejections == 0
 
   steps = invented.hidden
   sessions =
@@ -91,11 +100,19 @@ fn record(take source: Source, actions: [Action], hidden: [Step]) -> Session {
 // A session can be a near miss in several ways at once, so this prefers the least ambiguous.
 fn find_evidence(sessions: [Session], hidden: [Step], part: Part) -> Size {
   proved require is_part(part, hidden)
+  proved require any session in sessions { is_near_miss(session.actions, hidden, part) }
+  claim never panics
   claim result < sessions.size and is_near_miss(sessions[result].actions, hidden, part)
 
-  candidates = List
-    .filled_by(sessions.size, index => index)
-    .filter(index => shows_it_matters(sessions[index].actions, hidden, part))
+  var candidates = List<Size>()
+  for index, session in sessions {
+    invariant every at in 0..index {
+      if is_near_miss(sessions[at].actions, hidden, part) { candidates.size > 0 }
+    }
+
+    if shows_it_matters(session.actions, hidden, part) { candidates.push(index) }
+  }
+
   candidates.min_by(index => ambiguity(sessions[index].actions, hidden))
     else panic("a mystery has a near miss for every part")
 }

@@ -1,9 +1,11 @@
 // Invents a bug, and the playtests that hold the clues to it.
+part mystery_proof
+
 import random
 import ./action { Action }
 import ./noise
-import ./parts { Part }
-import ./sequence { Step }
+import ./parts { Part, is_all_but, is_near_miss, is_part }
+import ./sequence { Step, are_steps_at, contains }
 
 // With `repeats`, one action is two of the steps. `longest` is the most actions in a playtest.
 pub table Level | steps: Size | bans: Size | coincidences: Size | repeats: Bool | longest: Size {
@@ -35,23 +37,43 @@ const testers: List<Text> = [
 ]
 
 pub fn invent(level: Level, edit rng: random.Rng) -> Mystery {
+  claim never panics
+  claim terminates
+  claim result.has_near_misses()
+  claim result.playtests.count(each => contains(each.actions, result.hidden)) == 24
+  claim result.playtests.size == 72
+
   // Steps, bans and bystanders draw from one deck, so that no action has two roles.
-  var deck = copy Action.all[..]
-  rng.shuffle(edit deck)
+  var deck = shuffled_deck(edit rng)
   hidden = invent_sequence(level, edit deck, edit rng)
   coincidences = invent_coincidences(level, hidden, edit deck, edit rng)
   var mystery = Mystery { hidden, coincidences, playtests: [] }
 
   var names = copy testers
   rng.shuffle(edit names)
-  for _ in 0..crash_count {
+  for count in 0..crash_count {
+    invariant mystery.hidden == hidden and are_bystanders(mystery.coincidences, hidden)
+    invariant mystery.playtests.size == count
+    invariant mystery.playtests.count(each => contains(each.actions, hidden)) == count
+
     actions = mystery.play(level, mystery.outline(none, edit rng), none, edit rng)
     mystery.playtests.push(Playtest { tester: names[rng.below(unlucky_count)], actions })
   }
 
+  proof sequence.finishing_is_containing(hidden, [])
+  prove not contains([], hidden)
+
   // Each part gets its share of the near misses. The strays just wander.
   all_parts = parts.parts_of(hidden)
+  prove all_parts.has(:step(0))
   for count in 0..near_miss_count + stray_count {
+    invariant mystery.hidden == hidden and are_bystanders(mystery.coincidences, hidden)
+    invariant mystery.playtests.size == crash_count + count
+    invariant mystery.playtests.count(each => contains(each.actions, hidden)) == crash_count
+    invariant every k in 0..min(count, all_parts.size) {
+      is_near_miss(mystery.playtests[crash_count + k].actions, hidden, all_parts[k])
+    }
+
     actions = if count < near_miss_count {
       flaw = all_parts[count % all_parts.size]
       mystery.play(level, mystery.outline(flaw, edit rng), flaw, edit rng)
@@ -62,12 +84,31 @@ pub fn invent(level: Level, edit rng: random.Rng) -> Mystery {
     mystery.playtests.push(Playtest { tester: names[rng.below(names.size)], actions })
   }
 
+  prove every part in all_parts {
+    any each in mystery.playtests { is_near_miss(each.actions, hidden, part) }
+  }
+
+  prove mystery.has_near_misses()
+  spec unshuffled = mystery
   rng.shuffle(edit mystery.playtests)
+  proof shuffling_keeps_near_misses(unshuffled, mystery)
   mystery
+}
+
+pub spec fn Mystery.has_near_misses(self) -> Bool {
+  every part: Part {
+    if is_part(part, @hidden) {
+      any each in @playtests { is_near_miss(each.actions, @hidden, part) }
+    }
+  }
 }
 
 // The wrong sequence that a coincidence makes look right.
 pub fn Coincidence.rival(self, hidden: [Step]) -> List<Step> {
+  proved require parts.is_within(@part, hidden.size) and @part is not :order(_)
+  claim never panics
+  claim result.size == hidden.size
+
   var rival = copy hidden
   match @part {
     :step(at) => rival[at].action = @bystander
@@ -78,13 +119,39 @@ pub fn Coincidence.rival(self, hidden: [Step]) -> List<Step> {
   rival
 }
 
+fn shuffled_deck(edit rng: random.Rng) -> List<Action> {
+  claim is_deck_for([], result) and result.size == Action.all.size
+
+  var deck = copy Action.all[..]
+  prove every at in 0..deck.size { Int(deck[at]) == at }
+  rng.shuffle(edit deck)
+  proof permutation_distinct(deck, Action.all, action => action)
+  deck
+}
+
 fn draw(edit deck: List<Action>) -> Action {
   deck.pop() else panic("no level needs more actions than there are")
 }
 
 fn invent_sequence(level: Level, edit deck: List<Action>, edit rng: random.Rng) -> List<Step> {
+  proved require is_deck_for([], deck) and deck.size == Action.all.size
+  claim is_deck_for(result, deck) and deck.size >= level.coincidences
+  claim has_one_role_each(result) and result.size == level.steps
+  claim result.sum(step => step.without.size) <= level.bans
+
   var steps = List<Step>()
-  for _ in 0..level.steps { steps.push(Step { action: draw(edit deck) }) }
+  for count in 0..level.steps {
+    invariant is_deck_for(steps, deck)
+      and steps.size == count
+      and deck.size + count == Action.all.size
+    invariant every step in steps { step.without.is_empty() }
+    invariant every j in 0..count {
+      every i in 0..j { steps[i].action != steps[j].action }
+    }
+
+    steps.push(Step { action: draw(edit deck) })
+  }
+
   if level.repeats {
     // They're never neighbors, whose order couldn't matter.
     again = rng.between(2, steps.size - 1)
@@ -92,7 +159,14 @@ fn invent_sequence(level: Level, edit deck: List<Action>, edit rng: random.Rng) 
   }
 
   gaps = List.filled_by(steps.size - 1, at => at + 1)
-  for at in rng.sample(gaps, level.bans) { steps[at].without.push(draw(edit deck)) }
+  for count, at in rng.sample(gaps, level.bans) {
+    invariant is_deck_for(steps, deck) and deck.size + level.steps + count == Action.all.size
+    invariant has_one_role_each(steps) and steps.size == level.steps
+    invariant steps.sum(step => step.without.size) == count
+
+    steps[at].without.push(draw(edit deck))
+  }
+
   steps
 }
 
@@ -102,6 +176,9 @@ fn invent_coincidences(
   edit deck: List<Action>,
   edit rng: random.Rng,
 ) -> List<Coincidence> {
+  proved require is_deck_for(hidden, deck) and deck.size >= level.coincidences
+  claim are_bystanders(result, hidden)
+
   suspects = parts.parts_of(hidden).filter_map(part => match part {
     :step(at) => some((part, hidden[at].action))
     :ban(_, banned) => some((part, banned))
@@ -118,8 +195,16 @@ fn invent_coincidences(
 
 // The bare actions of a crash, or of a near miss that gets one part wrong.
 fn Mystery.outline(self, flaw: Part?, edit rng: random.Rng) -> List<Action> {
+  proved require has_one_role_each(@hidden) and are_bystanders(@coincidences, @hidden)
+  proved require if flaw is some(part) { is_part(part, @hidden) }
+  claim contains(result, @hidden) == (flaw is none)
+  claim if flaw is some(part) { has_the_rest(result, @hidden, part) }
+
   var beats = List<List<Action>>()
   for at, step in @hidden {
+    invariant beats.size == at
+      and every k in 0..at { mentioned(beats[k], @hidden) == [@hidden[k].action] }
+
     beats.push(@with_bystander(:step(at), step.action, edit rng))
   }
 
@@ -130,10 +215,16 @@ fn Mystery.outline(self, flaw: Part?, edit rng: random.Rng) -> List<Action> {
     none => {}
   }
 
-  beats.flat_map(beat => beat)
+  actions = beats.flat_map(beat => beat)
+  proof beats_add_up(beats, bare_outline(@hidden, flaw), @hidden)
+  proof an_outline_has_its_outcome(actions, @hidden, flaw)
+  actions
 }
 
 fn Mystery.with_bystander(self, part: Part, action: Action, edit rng: random.Rng) -> List<Action> {
+  proved require are_bystanders(@coincidences, @hidden) and mentions(@hidden, action)
+  claim mentioned(result, @hidden) == [action]
+
   coincidence = @coincidences.first_where(each => each.part == part) else return [action]
   if rng.chance(0.5) { [action, coincidence.bystander] } else { [coincidence.bystander, action] }
 }
@@ -147,6 +238,16 @@ fn Mystery.play(
   flaw: Part?,
   edit rng: random.Rng,
 ) -> List<Action> {
+  proved require are_bystanders(@coincidences, @hidden)
+  proved require if flaw is some(part) { is_part(part, @hidden) }
+  claim never panics
+  claim contains(result, @hidden) == contains(outline, @hidden)
+  claim if flaw is some(part)
+      and has_the_rest(outline, @hidden, part)
+      and not contains(outline, @hidden) {
+    is_near_miss(result, @hidden, part)
+  }
+
   var watched = @explanations()
   if flaw is some(part) {
     watched += watched.map(steps => parts.without_part(steps, part))
@@ -157,6 +258,11 @@ fn Mystery.play(
 
 // The hidden sequence, with every combination of bystanders in place of their culprits.
 fn Mystery.explanations(self) -> List<List<Step>> {
+  proved require are_bystanders(@coincidences, @hidden)
+  claim never panics
+  claim result.size > 0 and result[0] == @hidden
+  claim every steps in result { steps.size == @hidden.size }
+
   var explanations: List<List<Step>> = [@hidden]
   for coincidence in @coincidences {
     explanations += explanations.map(steps => coincidence.rival(steps))

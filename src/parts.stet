@@ -14,12 +14,22 @@ pub spec fn is_part(part: Part, steps: [Step]) -> Bool {
   }
 }
 
+// A sequence of this size has the steps that the part concerns.
+pub spec fn is_within(part: Part, size: Int) -> Bool {
+  match part {
+    :step(at) => at < size
+    :ban(at, _) | :order(at) => 0 < at < size
+  }
+}
+
 pub fn parts_of(steps: [Step]) -> List<Part> {
   claim every part: Part { result.has(part) == is_part(part, steps) }
+  claim result.size <= 2 * steps.size + steps.sum(step => step.without.size)
 
   var parts = List<Part>()
   for at, step in steps {
     invariant every part: Part { parts.has(part) == is_step_or_ban(part, steps[..at]) }
+    invariant parts.size <= at + steps[..at].sum(each => each.without.size)
 
     if at > 0 { parts += step.without.map(banned => Part.ban(at, banned)) }
     parts.push(:step(at))
@@ -29,6 +39,8 @@ pub fn parts_of(steps: [Step]) -> List<Part> {
     invariant every part: Part {
       parts.has(part) == (is_part(part, steps) and if part is :order(later) { later < at })
     }
+
+    invariant parts.size <= steps.size + steps.sum(step => step.without.size) + at - 1
 
     parts.push(:order(at))
   }
@@ -75,6 +87,8 @@ spec fn bans(steps: [Step], k: Int, action: Action) -> Bool {
 }
 
 pub fn without_part(steps: [Step], part: Part) -> List<Step> {
+  proved require is_within(part, steps.size)
+  claim never panics
   claim if is_part(part, steps) { is_all_but(result, steps, part) }
 
   var rest = copy steps
@@ -97,7 +111,8 @@ pub spec fn is_near_miss(actions: [Action], steps: [Step], part: Part) -> Bool {
 }
 
 pub fn shows_it_matters(actions: [Action], steps: [Step], part: Part) -> Bool {
-  claim if is_part(part, steps) { result == is_near_miss(actions, steps, part) }
+  proved require is_part(part, steps)
+  claim result == is_near_miss(actions, steps, part)
 
   matches(without_part(steps, part), actions) and not matches(steps, actions)
 }
