@@ -47,6 +47,12 @@ pub type Case {
       and @sessions.size >= (old @sessions).size
       and @sessions[..(old @sessions).size] == old @sessions
   }
+  // Only asking for a test run costs one, and only a report can cost a star.
+  claim every method except [run_test] { @test_runs_left == old @test_runs_left }
+  claim every method except [submit] { @rejections == old @rejections }
+  // Only a report or giving up closes a case, and one whose answer is out never reopens.
+  claim every method except [submit, give_up] { @status == old @status }
+  claim every method { old @status is :open or @status == old @status }
 
 // The evidence lists just the parts of the steps, each with a clean session that lacks only that.
 pub spec fn is_backed_by(solution: Solution, sessions: [Session]) -> Bool {
@@ -68,6 +74,7 @@ pub fn Case.new(level: Level, seed: Int) -> Case {
   claim never panics
   claim terminates
   claim result.status is :open and result.test_runs_left == 4 and result.rejections == 0
+  claim result.sessions.size == 72 and result.sessions.count(session => session.crashed) == 24
 
   var rng = random.stream(seed, Int(level))
   invented = mystery.invent(level, edit rng)
@@ -121,11 +128,19 @@ fn ambiguity(actions: [Action], hidden: [Step]) -> Size {
   parts_of(hidden).count(part => shows_it_matters(actions, hidden, part))
 }
 
-pub fn Case.can_run_test(self) -> Bool { @status is :open and @test_runs_left > 0 }
+pub fn Case.can_run_test(self) -> Bool {
+  // The player gets all four, for as long as the case is open.
+  claim result == (@status is :open and @sessions.count(session => session.source is :test_run) < 4)
+
+  @status is :open and @test_runs_left > 0
+}
 
 // Has a tester play exactly this script, and returns the new session's index.
 pub fn Case.run_test(edit self, script: [Action]) -> Size {
   require @can_run_test()
+  claim never panics
+  claim terminates
+  claim @test_runs_left == old @test_runs_left - 1
   claim result == (old @sessions).size and @sessions.size == result + 1
   claim @sessions[result].actions == script and @sessions[result].source is :test_run
 
@@ -140,6 +155,13 @@ pub fn Case.submit(edit self, report: [Step]) -> Verdict {
   claim @status == if result is :accepted { Status.solved } else { Status.open }
   claim if result is :rejected(index) {
     index < @sessions.size and disproves(@sessions[index], report)
+  }
+
+  claim @rejections == old @rejections + (if result is :accepted { 0 } else { 1 })
+
+  // If a session that the player has seen will do, the answer depends on nothing that's hidden.
+  claim if (old @sessions).find_where(session => disproves(session, report)) is some(index) {
+    result == :rejected(index) and @sessions == old @sessions
   }
 
   shortest = compare.find_disagreement(report, @solution.steps) else {
@@ -161,12 +183,13 @@ pub fn Case.submit(edit self, report: [Step]) -> Verdict {
 }
 
 // It followed the report and ran clean, or it crashed without following it.
-spec fn disproves(session: Session, report: [Step]) -> Bool {
+pub spec fn disproves(session: Session, report: [Step]) -> Bool {
   if contains(session.actions, report) { not session.crashed } else { session.crashed }
 }
 
 pub fn Case.give_up(edit self) {
   require @status is :open
+  claim @status is :abandoned and @sessions == old @sessions
 
   @status = :abandoned
 }
@@ -180,5 +203,10 @@ pub fn Case.revealed(self) -> Solution? {
 
 // Each rejected report costs a star, but a solved case always keeps one.
 pub fn Case.stars(self) -> Size {
+  claim (result == 0) == (@status is :abandoned)
+  claim if @status is not :abandoned {
+    result == if @rejections < 3 { 3 - @rejections } else { 1 }
+  }
+
   if @status is :abandoned { 0 } else { max(most_stars - @rejections, 1) }
 }
