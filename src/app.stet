@@ -1,7 +1,7 @@
 // The state of the interface, and what the player can do to it. It knows nothing about the screen.
 import ./browse { Shelf, Tally }
-import ./case { Case, Solution }
-import ./draft { Draft }
+import ./case { Case, Solution, disproves }
+import ./draft { Draft, typed_actions }
 import ./mystery { Level }
 
 pub type Screen =
@@ -57,6 +57,12 @@ pub fn App.read_neighbor(edit self, offset: Int) {
 }
 
 pub fn App.start_script(edit self) {
+  claim if @hunt.can_run_test() {
+    @screen is :scripting and typed_actions(@script.tokens) == typed_actions(@filter.tokens)
+  } else {
+    @screen == old @screen
+  }
+
   if not @hunt.can_run_test() { return }
   @script = Draft.new(@filter.actions().map(action => :step(action)))
   @screen = :scripting
@@ -64,6 +70,16 @@ pub fn App.start_script(edit self) {
 
 // An empty script would only waste a run.
 pub fn App.run_script(edit self) {
+  claim if old @script.tokens.is_empty() {
+    identical(self, old self)
+  } else {
+    @screen is :reading(index)
+      and index == old @hunt.sessions.size
+      and @hunt.sessions.size == index + 1
+      and @hunt.sessions[index].source is :test_run
+      and @hunt.sessions[index].actions == typed_actions(old @script.tokens)
+  }
+
   if @script.tokens.is_empty() { return }
   index = @hunt.run_test(@script.actions())
   @select(index)
@@ -71,10 +87,23 @@ pub fn App.run_script(edit self) {
 }
 
 pub fn App.start_report(edit self) {
+  claim @screen
+    == if draft.step_count(@filter.tokens) > 0 { Screen.asking(:report) } else { old @screen }
+
   if not @filter.steps().is_empty() { @screen = :asking(:report) }
 }
 
 pub fn App.submit(edit self) {
+  claim @filter == old @filter
+  claim if @hunt.is_right(@filter.steps()) {
+    @hunt.status is :solved and @screen is :debrief
+  } else {
+    @hunt.status is :open
+      and @screen is :rejected(index)
+      and index < @hunt.sessions.size
+      and disproves(@hunt.sessions[index], @filter.steps())
+  }
+
   match @hunt.submit(@filter.steps()) {
     :accepted => @start_debrief()
     :rejected(index) => {
@@ -112,6 +141,9 @@ pub fn App.solution(self) -> Solution {
 
 // Moves to a session, on a shelf that lists it.
 fn App.select(edit self, index: Size) {
+  claim identical(self, App { ..old self, shelf: @shelf, selected: @selected })
+  claim @listing().get(@selected) == index
+
   while not @listing().has(index) { @next_shelf() }
   @selected = @listing().find(index) else panic("the listing has it")
 }

@@ -4,6 +4,7 @@ import extra/tui { Run, Style }
 import ./app { App }
 import ./browse { Count, Shelf, Tally }
 import ./case { Session }
+import ./draft
 import ./sequence { Step }
 import ./widgets { line, muted, run }
 
@@ -40,6 +41,14 @@ pub fn show(edit app: App) {
 }
 
 fn filter_panel(app: App) {
+  // Both bars are drawn, and they count the case's sessions under the filter that's drawn above.
+  claim count_bar("Crashed") called and count_bar("Clean") called
+  claim before widgets.draft_line(shown, _) { shown == app.filter }
+  claim before count_bar(title, count, _) {
+    counts = browse.tally(app.hunt.sessions, app.filter.steps())
+    count == if title == "Crashed" { counts.crashed } else { counts.clean }
+  }
+
   tally = app.tally()
   ui.panel("Filter", padding: (1, 0), () => {
     widgets.draft_line(app.filter, "Type an action's letter to add a step")
@@ -76,6 +85,13 @@ fn advice(app: App, tally: Tally) -> Text {
 }
 
 fn session_list(edit app: App) {
+  // Each row is a session of the case that belongs on the shelf, marked by the player's filter.
+  claim before session_row(index, session, filter) {
+    (old app).hunt.sessions.get(index) == session
+      and draft.spells((old app).filter.tokens, filter)
+      and browse.belongs(session, (old app).shelf, filter)
+  }
+
   (filter, listing) = (app.filter.steps(), app.listing())
   line(Shelf.all.map(shelf => {
     size = shelf.listing(app.hunt.sessions, filter).size

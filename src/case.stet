@@ -151,7 +151,7 @@ pub fn Case.run_test(edit self, script: [Action]) -> Size {
 
 pub fn Case.submit(edit self, report: [Step]) -> Verdict {
   require @status is :open
-  claim (result is :accepted) == are_equivalent(report, @solution.steps)
+  claim (result is :accepted) == @is_right(report)
   claim @status == if result is :accepted { Status.solved } else { Status.open }
   claim if result is :rejected(index) {
     index < @sessions.size and disproves(@sessions[index], report)
@@ -181,6 +181,8 @@ pub fn Case.submit(edit self, report: [Step]) -> Verdict {
   @sessions.push(record(:rebuttal, actions, @solution.steps))
   :rejected(@sessions.size - 1)
 }
+
+pub spec fn Case.is_right(self, report: [Step]) -> Bool { are_equivalent(report, @solution.steps) }
 
 // It followed the report and ran clean, or it crashed without following it.
 pub spec fn disproves(session: Session, report: [Step]) -> Bool {

@@ -1,9 +1,14 @@
 // The questions that are asked over the board, before anything that can't be undone.
 import extra/term_ui as ui
 import ./app { App, Question }
+import ./draft
 import ./widgets { notice }
 
 pub fn ask(edit app: App, question: Question) {
+  // The report that's shown is the filter, which is what `App.submit` files.
+  claim before widgets.numbered_steps(steps) { draft.spells((old app).filter.tokens, steps) }
+  claim before App.submit(filed) { question is :report and filed.filter == (old app).filter }
+
   ui.dialog(question.name, question.title, width: :fixed(48), () => {
     if question is :report { widgets.numbered_steps(app.filter.steps()) }
     ui.label("")

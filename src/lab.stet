@@ -4,6 +4,10 @@ import ./app { App }
 import ./widgets { muted }
 
 pub fn show(edit app: App) {
+  // The script is the line that's drawn, and writing it leaves the filter alone.
+  claim before widgets.draft_line(shown, _) { shown == (old app).script }
+  claim app.filter == old app.filter
+
   ui.panel("Request a test run", padding: (1, 0), () => {
     widgets.draft_line(app.script, "Type an action's letter to add it")
   })

@@ -3,6 +3,7 @@ import extra/term_ui as ui
 import extra/tui { Run, Style }
 import ./app { App }
 import ./case { Session }
+import ./draft
 import ./sequence { Step }
 import ./story
 import ./widgets { line, muted, run }
@@ -34,6 +35,15 @@ pub fn page(session: Session, index: Size, steps: [Step], places: [Size], headli
 }
 
 fn filtered_page(app: App, index: Size, prefix: Str, style: Style) {
+  // The page is the session that was asked for, and its marks are a match of the player's filter.
+  claim before page(session, shown, steps, places, _) {
+    shown == index
+      and app.hunt.sessions.get(index) == session
+      and draft.spells(app.filter.tokens, steps)
+      and sequence.are_steps_at(places, session.actions, steps)
+      and places.size == if sequence.contains(session.actions, steps) { steps.size } else { 0 }
+  }
+
   (session, filter) = (app.hunt.sessions[index], app.filter.steps())
   places = sequence.locate(filter, session.actions) else []
   page(session, index, filter, places, run(prefix + summary(session, filter), style))

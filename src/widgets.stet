@@ -76,6 +76,13 @@ fn chip(draft: Draft, at: Size) -> Run {
 
 // An action's key adds it as a step, and its capital as a ban.
 pub fn edit_keys(edit draft: Draft, allows_bans: Bool) {
+  claim before Draft.insert(_, token) {
+    match token {
+      :step(action) => ui.is_pressed(:char(action.key)) returned true
+      :ban(action) => allows_bans and ui.is_pressed(:char(action.key.upper_ascii())) returned true
+    }
+  }
+
   for action in Action.all {
     if ui.is_pressed(:char(action.key)) { draft.insert(:step(action)) }
     if allows_bans and ui.is_pressed(:char(action.key.upper_ascii())) { draft.insert(:ban(action)) }
