@@ -31,7 +31,22 @@ pub data App {
   selected: Size = 0,  // A row of the shelf's listing, or of the debrief's evidence.
 }
 
+// The screen suits the case. In particular, the debrief is shown just when the case is closed.
+pub spec fn App.is_consistent(self) -> Bool {
+  (@screen is :debrief | :evidence) == (@hunt.status is not :open) and match @screen {
+    :scripting => @hunt.can_run_test()
+    :reading(index) => index < @hunt.sessions.size
+    :rejected(index) =>
+      index < @hunt.sessions.size and disproves(@hunt.sessions[index], @filter.steps())
+    :board | :briefing | :asking(_) | :debrief | :evidence => true
+  }
+}
+
 pub fn App.new(level: Level, number: u32) -> App {
+  claim never panics
+  claim result.is_consistent() and result.hunt.status is :open and result.hunt.test_runs_left == 4
+  claim result.filter.tokens.is_empty() and result.script.tokens.is_empty()
+
   App { level, number, hunt: Case.new(level, number) }
 }
 

@@ -42,17 +42,19 @@ pub type Case {
   // Each test run uses up one request, and nothing else does.
   claim @sessions.count(session => session.source is :test_run) + @test_runs_left == test_run_count
   // The bug never moves, and sessions are only ever added.
-  claim every method {
-    @solution == old @solution
-      and @sessions.size >= (old @sessions).size
-      and @sessions[..(old @sessions).size] == old @sessions
-  }
+  claim every method { @continues(old self) }
   // Only asking for a test run costs one, and only a report can cost a star.
   claim every method except [run_test] { @test_runs_left == old @test_runs_left }
   claim every method except [submit] { @rejections == old @rejections }
   // Only a report or giving up closes a case, and one whose answer is out never reopens.
   claim every method except [submit, give_up] { @status == old @status }
   claim every method { old @status is :open or @status == old @status }
+
+pub spec fn Case.continues(self, earlier: Case) -> Bool {
+  @solution == earlier.solution
+    and @sessions.size >= earlier.sessions.size
+    and @sessions[..earlier.sessions.size] == earlier.sessions
+}
 
 // The evidence lists just the parts of the steps, each with a clean session that lacks only that.
 pub spec fn is_backed_by(solution: Solution, sessions: [Session]) -> Bool {

@@ -26,6 +26,8 @@ const time_to_stop = 5s
 
 // Takes over the terminal, runs the view until it ends, and then puts the terminal back.
 fn run_on_screen(edit app: App) -> ui.Ending {
+  proved require app.is_consistent()
+
   (ending, received) = terminal.full_screen(time_to_stop, screen => with ScreenIo = screen.io() {
     // Letters are commands, so one that quickly follows Esc mustn't be read as Alt.
     options = ui.Options { uses_alt: false, uses_mouse: false }

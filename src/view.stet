@@ -3,7 +3,7 @@
 import extra/term_ui as ui
 import ./app { App }
 import ./board
-import ./case
+import ./case { Case }
 import ./debrief
 import ./dialogs
 import ./help
@@ -13,6 +13,23 @@ import ./reader
 import ./widgets { muted, notice, run }
 
 pub fn show(edit app: App) {
+  claim if (old app).is_consistent() { app.is_consistent() }
+
+  // No key swaps an open case for another, moves its bug or changes one of its sessions.
+  claim if old app.hunt.status is :open { app.hunt.continues(old app.hunt) }
+
+  // No screen peeks at the answer, by inventing the case again or by trying things on a copy.
+  claim if old app.hunt.status is :open {
+    mystery.invent never called
+      and (app.hunt.status is :abandoned or Case.give_up never called)
+      and (app.hunt.status is :solved
+        or app.hunt.rejections > old app.hunt.rejections
+        or Case.submit never called)
+      and (app.hunt.test_runs_left < old app.hunt.test_runs_left or Case.run_test never called)
+  }
+
+  claim Case.submit.calls.size + Case.run_test.calls.size + Case.give_up.calls.size <= 1
+
   header(app)
   match app.screen {
     :board => board.show(edit app)
