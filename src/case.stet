@@ -214,3 +214,11 @@ pub fn Case.stars(self) -> Size {
 
   if @status is :abandoned { 0 } else { max(most_stars - @rejections, 1) }
 }
+
+// What other modules can ask of an open case is settled by what the player has seen of it.
+pub proof fn an_open_case_gives_no_hint(one: Case, other: Case) {
+  require one.status is :open and other.status is :open
+  require one.sessions == other.sessions and one.rejections == other.rejections
+  claim one.revealed() is none and one.stars() == other.stars()
+  claim one.test_runs_left == other.test_runs_left and one.can_run_test() == other.can_run_test()
+}

@@ -1,25 +1,8 @@
 // These tests play the game with no terminal. The bug in the first intern case is "mSh": open the
 // map, and then mount a horse with no save in between.
 import ./helpers
+import ./playing { Player, backspace, down, escape, left, right }
 import ./sequence { Step }
-
-const down = "\x1b[B"
-const right = "\x1b[C"
-const escape = "\x1b"
-const left = "\x1b[D"
-const backspace = "\x7f"
-
-type Player { app: App, terminal: ui.Session }
-
-fn Player.new(level: Level = :intern, number: u32 = 1, size: (Int, Int) = (80, 24)) -> Player {
-  Player { app: App.new(level, number), terminal: ui.Session.new(size) }
-}
-
-// Types the keys, and returns the text on the screen.
-fn Player.press(edit self, keys: Str) -> Text {
-  @terminal.send_keys(keys, uses_alt: false)
-  @terminal.render((edit provider) => with ui.View = edit provider { show(edit @app) }).text()
-}
 
 // The keys that type the hidden sequence, found by giving up on a copy of the case.
 fn answer_keys(app: App) -> Text {

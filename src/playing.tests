@@ -1,0 +1,27 @@
+// Plays the game with no terminal, for the tests of its screens.
+import extra/term_ui as ui
+import extra/tui
+import ./app { App }
+import ./mystery { Level }
+import ./view
+
+pub const down = "\x1b[B"
+pub const right = "\x1b[C"
+pub const escape = "\x1b"
+pub const left = "\x1b[D"
+pub const backspace = "\x7f"
+
+pub data Player { app: App, terminal: ui.Session }
+
+pub fn Player.new(level: Level = :intern, number: u32 = 1, size: (Int, Int) = (80, 24)) -> Player {
+  Player { app: App.new(level, number), terminal: ui.Session.new(size) }
+}
+
+// Types the keys, and returns the screen.
+pub fn Player.frame_after(edit self, keys: Str) -> tui.Frame {
+  @terminal.send_keys(keys, uses_alt: false)
+  @terminal.render((edit provider) => with ui.View = edit provider { view.show(edit @app) })
+}
+
+// Types the keys, and returns the text on the screen.
+pub fn Player.press(edit self, keys: Str) -> Text { @frame_after(keys).text() }
