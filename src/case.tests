@@ -1,5 +1,5 @@
 import ./app { App }
-import ./helpers { model_contains, played, sequence_of }
+import ./helpers { keys_of, model_contains, played, sequence_of }
 import ./mystery { Playtest }
 import ./playing { Player, backspace, down, escape, left, right }
 
@@ -136,15 +136,6 @@ fn press_in_both(edit player: Player, decoy: Case, keys: Str) {
 // Its sequence has other actions and another size, and it has another number of coincidences.
 fn decoy_for(level: Level) -> Case {
   Case.new(if Int(level) < 3 { :legend } else { :intern }, 99)
-}
-
-fn keys_of(steps: [Step]) -> Text {
-  steps
-    .map(
-      step => step.without.map(banned => "{banned.key.upper_ascii()}").join("")
-        + "{step.action.key}"
-    )
-    .join("")
 }
 
 test "no screen of an open case depends on its secrets, however close the filter is" {

@@ -63,3 +63,13 @@ pub fn tokens_of(steps: [Step]) -> List<Token> {
 
   tokens
 }
+
+// The keys that type this sequence.
+pub fn keys_of(steps: [Step]) -> Text {
+  tokens_of(steps)
+    .map(token => match token {
+      :step(action) => "{action.key}"
+      :ban(action) => "{action.key.upper_ascii()}"
+    })
+    .join("")
+}

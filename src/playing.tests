@@ -2,6 +2,7 @@
 import extra/term_ui as ui
 import extra/tui
 import ./app { App }
+import ./case { Solution }
 import ./mystery { Level }
 import ./view
 
@@ -25,3 +26,10 @@ pub fn Player.frame_after(edit self, keys: Str) -> tui.Frame {
 
 // Types the keys, and returns the text on the screen.
 pub fn Player.press(edit self, keys: Str) -> Text { @frame_after(keys).text() }
+
+// Finds the answer by giving up on a copy of the case.
+pub fn Player.solution(self) -> Solution {
+  var spoiled = copy @app
+  spoiled.give_up()
+  spoiled.solution()
+}

@@ -4,18 +4,6 @@ import ./helpers
 import ./playing { Player, backspace, down, escape, left, right }
 import ./sequence { Step }
 
-// The keys that type the hidden sequence, found by giving up on a copy of the case.
-fn answer_keys(app: App) -> Text {
-  var spoiled = copy app
-  spoiled.give_up()
-  helpers.tokens_of(spoiled.solution().steps)
-    .map(token => match token {
-      :step(action) => "{action.key}"
-      :ban(action) => "{action.key.upper_ascii()}"
-    })
-    .join("")
-}
-
 test "the counts and the advice follow the filter as it's typed" {
   var player = Player.new()
   start = player.press("")
@@ -147,7 +135,7 @@ test "only a solved case leads to a harder one" {
 
 test "the hardest level and the last case number still have a next case" {
   var player = Player.new(:legend, u32.max_value())
-  _ = player.press("{answer_keys(player.app)}!\r")
+  _ = player.press("{helpers.keys_of(player.solution().steps)}!\r")
   expect player.app.hunt.status is :solved
   expect player.press("n").contains("Case 0 · legend")
 }

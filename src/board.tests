@@ -1,0 +1,265 @@
+// Plays generated moves, and compares what's drawn after each with a plain model of the game.
+import ./action { Action }
+import ./helpers { keys_of, model_contains, played, sequence_of }
+import ./mystery { Level }
+import ./playing { Player, backspace, escape, left, right }
+
+// A Letter picks one of the case's own actions, so that filters often match some sessions.
+type Letter = u8
+
+type Move =
+  | step(Letter)
+  | ban(Letter)
+  | go_left
+  | go_right
+  | erase
+  | delete
+  | clear
+  | next_list
+  | read_first
+  | run_test(List<Letter>)
+  | report
+
+type Model {
+  hidden: List<Step>,
+  sessions: List<List<Action>>,
+  before: Text = "",  // The keys of the filter, on either side of the cursor.
+  after: Text = "",
+  list: Size = 0,
+  runs_left: Size = 4,
+  stars: Size = 3,
+}
+
+fn Model.of(player: Player) -> Model {
+  Model {
+    hidden: player.solution().steps,
+    sessions: player.app.hunt.sessions.map(each => each.actions),
+  }
+}
+
+fn Model.key(self, letter: Letter) -> Char {
+  actions = @hidden.flat_map(step => step.without + [step.action]) + [Action.bell]
+  actions[letter % actions.size].key
+}
+
+fn Model.filter(self) -> List<Step> {
+  var steps = sequence_of(@before + @after)
+  if not steps.is_empty() { steps[0].without = [] }
+  steps
+}
+
+// The filter as it's drawn. A ban that lacks a step on either side is in parentheses.
+fn Model.chips(self) -> Text {
+  keys = @before + @after
+  var chips = ""
+  for at, key in keys.char_list() {
+    action = Action.from_key(key.lower_ascii()) else panic("no action has that key")
+    chips += if at == @before.size { "┃" } else { " " }
+    chips += if key == action.key {
+      " {action.name} "
+    } else if sequence_of(keys[..at]).is_empty() or sequence_of(keys[at..]).is_empty() {
+      "(no {action.name})"
+    } else {
+      " no {action.name} "
+    }
+  }
+
+  chips + if @after.is_empty() { "┃" } else { " " }
+}
+
+fn Model.crashed(self, index: Size) -> Bool { model_contains(@sessions[index], @hidden) }
+
+fn Model.is_match(self, index: Size) -> Bool { model_contains(@sessions[index], @filter()) }
+
+// The matching, left out, unexplained and crashed sessions, newest first.
+fn Model.lists(self) -> List<List<Int>> {
+  all = List.filled_by(@sessions.size, index => index).reversed()
+  (matching, crashes) =
+    (all.filter(index => @is_match(index)), all.filter(index => @crashed(index)))
+  left_out = all.filter(index => not matching.has(index))
+  [matching, left_out, all.filter(index => matching.has(index) != crashes.has(index)), crashes]
+}
+
+fn Model.row(self, index: Size) -> Text {
+  keys = @sessions[index].map(action => "{action.key}").join(" ")
+  "#{(index + 1).zero_pad(2)} {if @crashed(index) { "CRASH" } else { "clean" }} {keys}"
+}
+
+// The words of a row of the list, without its author.
+fn row_words(text: Str) -> Text {
+  words = text.words().map(word => Text(word))
+  outcome =
+    words.find_where(word => word == "CRASH" or word == "clean") else panic("no outcome in {text}")
+  ([words[0]] + words[outcome..]).join(" ")
+}
+
+fn bar(title: Str, matching: Int, total: Int) -> Text {
+  numbers = "{matching} of {total}"
+  "{title.pad_end(8)}{numbers.pad_start(8)}  {"■".repeat(matching)}{"·".repeat(total - matching)} "
+}
+
+fn expect_board(edit player: Player, model: Model) {
+  frame = player.frame_after("")
+  (screen, lists) = (frame.text(), model.lists())
+  (matching, crashes) = (lists[0], lists[3])
+  caught = matching.count(index => crashes.has(index))
+  expect screen.contains("│ {model.chips()}")
+  expect screen.contains(bar("Crashed", caught, crashes.size))
+  expect screen.contains(bar("Clean", matching.size - caught, model.sessions.size - crashes.size))
+  expect screen.contains(
+    "Matching {matching.size}  Left out {lists[1].size}  Unexplained {lists[2].size}  Crashes {crashes.size} "
+  )
+  expect screen.count("●") == model.runs_left and screen.count("★") == model.stars
+  if not model.filter().is_empty() {
+    expect screen.contains("This misses {crashes.size - caught} crash") == (caught < crashes.size)
+    expect screen.contains("fits every session") == lists[2].is_empty()
+  }
+
+  rows = screen.lines()
+    .filter(text => text.starts_with("│ #"))
+    .map(text => row_words(text.split_text("│").get(1) else ""))
+  expect rows == lists[model.list].map(index => model.row(index))
+
+  // A row underlines the filter's steps if it has them all, and otherwise nothing.
+  steps = model.filter().map(step => "{step.action.key}").join("")
+  marks = frame.runs()
+    .map(runs => runs.filter(each => each.style.underline).map(each => each.text).join(""))
+  marked = if steps.is_empty() { 0 } else { lists[model.list].count(index => matching.has(index)) }
+  expect marks.filter(text => not text.is_empty()) == List.filled(marked, steps)
+}
+
+// Reads the page of a session, checks it against the model, and returns its index.
+fn expect_page(page: Str, edit model: Model) -> Size {
+  number = (page.cut('#').1 else panic("it's no session: {page}")).cut(' ').0
+  index = (number.to_int() else panic("{number} is no number")) - 1
+  actions = page.lines().filter_map(text => Action.from_name(try text.words().get(2)))
+  if index == model.sessions.size { model.sessions.push(actions) }
+  expect actions == model.sessions[index] and page.contains("CRASH") == model.crashed(index)
+  expect page.contains(" crashed.") == model.crashed(index)
+  if not model.filter().is_empty() {
+    expect page.contains("has your steps") == model.is_match(index)
+    expect page.count("◀") == if model.is_match(index) { model.filter().size } else { 0 }
+  }
+
+  index
+}
+
+// A test run is selected, on the next list that has it.
+fn Model.turn_to(edit self, index: Size) {
+  while not @lists()[@list].has(index) { @list = (@list + 1) % 4 }
+}
+
+fn run_test(edit player: Player, edit model: Model, extra: Str) {
+  script = model.filter().map(step => step.action) + played(extra)
+  expect player.press("r").contains("Request a test run") == (model.runs_left > 0)
+  if model.runs_left == 0 { return }
+
+  // The capital is there to be ignored.
+  page = player.press("S{extra}\r")
+  if not script.is_empty() {
+    model.sessions.push(script)
+    model.runs_left -= 1
+    expect expect_page(page, edit model) == model.sessions.size - 1
+    model.turn_to(model.sessions.size - 1)
+  }
+
+  _ = player.press(escape)
+}
+
+// Returns whether the report was accepted.
+fn report(edit player: Player, edit model: Model) -> Bool {
+  filter = model.filter()
+  dialog = player.press("!")
+  expect dialog.contains("File this") == not filter.is_empty()
+  if filter.is_empty() { return false }
+  for at, step in filter { expect dialog.contains(" {at + 1}. {step.action.phrase}") }
+  expect dialog.count("don't ") == filter.sum(step => Set.of(step.without).size)
+
+  overlooked = model.lists()[2]
+  page = player.press("\r")
+  if page.contains("Report accepted") {
+    expect overlooked.is_empty()
+    return true
+  }
+
+  expect filter != model.hidden and page.contains("Report rejected")
+  expected = overlooked.last() else model.sessions.size
+  index = expect_page(page, edit model)
+  expect index == expected and model.crashed(index) != model.is_match(index)
+  (model.list, model.stars) = (2, max(model.stars - 1, 1))
+  _ = player.press(escape)
+  false
+}
+
+fn play(edit player: Player, edit model: Model, moves: [Move]) {
+  for move in moves {
+    keys: Text = match move {
+      :step(letter) => "{model.key(letter)}"
+      :ban(letter) => "{model.key(letter).upper_ascii()}"
+      :go_left => left
+      :go_right => right
+      :erase => backspace
+      :delete => "\x1b[3~"
+      :clear => "x"
+      :next_list => "\t"
+      :read_first | :run_test(_) | :report => ""
+    }
+
+    _ = player.press(keys)
+    match move {
+      :step(_) | :ban(_) => model.before += keys
+      :go_left => if model.before.pop() is some(key) { model.after = "{key}{model.after}" }
+      :go_right | :delete => if not model.after.is_empty() {
+        if move is :go_right { model.before += model.after[..1] }
+        model.after = Text(model.after[1..])
+      }
+      :erase => _ = model.before.pop()
+      :clear => (model.before, model.after) = ("", "")
+      :next_list => model.list = (model.list + 1) % 4
+      :read_first => if model.lists()[model.list].first() is some(first) {
+        expect expect_page(player.press("\x1b[H\r"), edit model) == first
+        _ = player.press(escape)
+      }
+      :run_test(letters) => run_test(
+        edit player,
+        edit model,
+        letters.first_items(6).map(letter => "{model.key(letter)}").join(""),
+      )
+      :report => if report(edit player, edit model) { return }
+    }
+
+    expect_board(edit player, model)
+  }
+}
+
+// It's large enough to show every row whole.
+const roomy = (250, 120)
+
+test "the screens agree with a plain model" (level: Level, number: u32, moves: List<Move>) {
+  set_time_limit(120s)
+  var player = Player.new(level, number, roomy)
+  var model = Model.of(player)
+  play(edit player, edit model, moves.first_items(20))
+}
+
+// Generated moves seldom reach a fifth test run or the right report.
+test "the screens agree with the model through a whole case" {
+  var player = Player.new(:intern, 1, roomy)
+  var model = Model.of(player)
+  (map, save, horse, bell) = (u8(0), u8(1), u8(2), u8(3))
+  play(edit player, edit model, [:step(map), :step(horse), :report, :go_left, :ban(save)])
+  play(edit player, edit model, List.filled(5, Move.run_test([save, map])))
+  expect model.runs_left == 0 and model.sessions.size == 76
+
+  play(edit player, edit model, [:ban(bell), :report, :erase, :read_first, :report])
+  expect player.app.hunt.status is :solved
+}
+
+test "a coincidence fits the board, until its rebuttal joins the counts" {
+  var player = Player.new(each(Level.tester, :senior, :lead, :legend), 1, roomy)
+  var model = Model.of(player)
+  model.before = keys_of(player.solution().coincidences[0].rival(model.hidden))
+  expect player.press(model.before).contains("fits every session")
+  play(edit player, edit model, [:report, :report])
+  expect model.sessions.size == 73 and model.lists()[2] == [72]
+}
