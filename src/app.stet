@@ -3,6 +3,7 @@ import ./browse { Shelf, Tally }
 import ./case { Case, Solution, disproves }
 import ./draft { Draft, typed_actions }
 import ./mystery { Level }
+import ./sequence
 
 pub type Screen =
   | board
@@ -85,6 +86,9 @@ pub fn App.start_script(edit self) {
 
 // An empty script would only waste a run.
 pub fn App.run_script(edit self) {
+  require @hunt.can_run_test()
+  claim never panics
+  claim terminates
   claim if old @script.tokens.is_empty() {
     identical(self, old self)
   } else {
@@ -109,6 +113,7 @@ pub fn App.start_report(edit self) {
 }
 
 pub fn App.submit(edit self) {
+  claim terminates
   claim @filter == old @filter
   claim if @hunt.is_right(@filter.steps()) {
     @hunt.status is :solved and @screen is :debrief
@@ -156,9 +161,19 @@ pub fn App.solution(self) -> Solution {
 
 // Moves to a session, on a shelf that lists it.
 fn App.select(edit self, index: Size) {
+  proved require index < @hunt.sessions.size
+  claim never panics
+  claim terminates
   claim identical(self, App { ..old self, shelf: @shelf, selected: @selected })
   claim @listing().get(@selected) == index
 
-  while not @listing().has(index) { @next_shelf() }
+  // Every session is on one of the first two shelves.
+  spec home = if sequence.contains(@hunt.sessions[index].actions, @filter.steps()) { 0 } else { 1 }
+  while not @listing().has(index) {
+    decreases (home + Shelf.all.size - Int(@shelf)) % Shelf.all.size
+
+    @next_shelf()
+  }
+
   @selected = @listing().find(index) else panic("the listing has it")
 }

@@ -11,6 +11,8 @@ data Trial { actions: List<Action>, first: List<Bool>, second: List<Bool> }
 // The search is breadth first, so the session is a shortest one. Two sessions with the same
 // progress have the same future, so only one of them is explored.
 pub fn find_disagreement(first: [Step], second: [Step]) -> List<Action>? {
+  claim never panics
+  claim terminates
   claim if result is some(actions) { contains(actions, first) != contains(actions, second) }
   claim if result is none { are_equivalent(first, second) }
 
@@ -21,7 +23,10 @@ pub fn find_disagreement(first: [Step], second: [Step]) -> List<Action>? {
   while explored < trials.size {
     invariant every each in trials { is_accurate(each, first, second) }
     invariant every at in 0..explored { is_settled(trials[at], trials, first, second) }
+    invariant are_distinct(trials)
+    decreases 2.power(first.size + second.size + 2) - explored
 
+    proof trials_run_out(trials, first, second)
     trial = copy trials[explored]
     if trial.first[first.size] != trial.second[second.size] {
       proof sequence.finishing_is_containing(first, trial.actions)
@@ -40,6 +45,7 @@ pub fn find_disagreement(first: [Step], second: [Step]) -> List<Action>? {
 fn add_successors(edit trials: List<Trial>, trial: Trial, first: [Step], second: [Step]) {
   proved require is_accurate(trial, first, second)
   proved require every each in trials { is_accurate(each, first, second) }
+  claim if are_distinct(old trials) { are_distinct(trials) }
   claim trials.size >= (old trials).size
   claim every at in 0..(old trials).size { trials[at] == (old trials)[at] }
   claim every each in trials { is_accurate(each, first, second) }
@@ -145,4 +151,54 @@ proof fn settled_trials_cover_every_session(trials: [Trial], first: [Step], seco
     // The session shares that trial's progress in both sequences, and the trial is settled.
     sequence.finishing_is_containing(second, actions)
   }
+}
+
+spec fn are_distinct(trials: [Trial]) -> Bool {
+  every j in 0..trials.size {
+    every i in 0..j {
+      trials[i].first != trials[j].first or trials[i].second != trials[j].second
+    }
+  }
+}
+
+// The number that has these binary digits.
+spec fn binary(digits: [Bool]) -> Int {
+  claim 0 <= result < 2.power(digits.size)
+
+  last = digits.last() else return 0
+  2 * binary(digits[..digits.size - 1]) + (if last { 1 } else { 0 })
+}
+
+proof fn binary_is_unique(one: [Bool], other: [Bool]) {
+  require one.size == other.size and binary(one) == binary(other)
+  claim one == other
+
+  if one.size > 0 {
+    binary_is_unique(one[..one.size - 1], other[..other.size - 1])
+  }
+}
+
+// A progress is a fixed number of Bools, so there are only so many different trials.
+proof fn trials_run_out(trials: [Trial], first: [Step], second: [Step]) {
+  require are_distinct(trials) and every trial in trials { is_accurate(trial, first, second) }
+  claim trials.size <= 2.power(first.size + second.size + 2)
+
+  prove every j in 0..trials.size {
+    every i in 0..j {
+      binary(trials[i].first + trials[i].second) != binary(trials[j].first + trials[j].second)
+    }
+  } by {
+    if binary(trials[i].first + trials[i].second) == binary(trials[j].first + trials[j].second) {
+      binary_is_unique(trials[i].first + trials[i].second, trials[j].first + trials[j].second)
+      prove trials[i].first == (trials[i].first + trials[i].second)[..first.size + 1]
+      prove trials[i].second == (trials[i].first + trials[i].second)[first.size + 1..]
+    }
+  }
+
+  pigeonhole_in_range(
+    trials,
+    trial => binary(trial.first + trial.second),
+    0,
+    2.power(first.size + second.size + 2),
+  )
 }
