@@ -22,7 +22,11 @@ pub fn find_disagreement(first: [Step], second: [Step]) -> List<Action>? {
   var explored = 0
   while explored < trials.size {
     invariant every each in trials { is_accurate(each, first, second) }
+
+    // The two sequences agree on all that's been explored, and it leads to nothing new.
     invariant every at in 0..explored { is_settled(trials[at], trials, first, second) }
+
+    // No progress is tried twice, which is why the search ends.
     invariant are_distinct(trials)
     decreases 2.power(first.size + second.size + 2) - explored
 
@@ -30,6 +34,8 @@ pub fn find_disagreement(first: [Step], second: [Step]) -> List<Action>? {
     trial = copy trials[explored]
     if trial.first[first.size] != trial.second[second.size] {
       proof sequence.finishing_is_containing(first, trial.actions)
+
+      // The same goes for the second, so the session contains just one of them.
       proof sequence.finishing_is_containing(second, trial.actions)
       return trial.actions
     }
@@ -190,8 +196,6 @@ proof fn trials_run_out(trials: [Trial], first: [Step], second: [Step]) {
   } by {
     if binary(trials[i].first + trials[i].second) == binary(trials[j].first + trials[j].second) {
       binary_is_unique(trials[i].first + trials[i].second, trials[j].first + trials[j].second)
-      prove trials[i].first == (trials[i].first + trials[i].second)[..first.size + 1]
-      prove trials[i].second == (trials[i].first + trials[i].second)[first.size + 1..]
     }
   }
 

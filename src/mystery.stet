@@ -52,8 +52,6 @@ pub fn invent(level: Level, edit rng: random.Rng) -> Mystery {
   var names = copy testers
   rng.shuffle(edit names)
   for count in 0..crash_count {
-    invariant mystery.hidden == hidden and are_bystanders(mystery.coincidences, hidden)
-    invariant mystery.playtests.size == count
     invariant mystery.playtests.count(each => contains(each.actions, hidden)) == count
 
     actions = mystery.play(level, mystery.outline(none, edit rng), none, edit rng)
@@ -67,9 +65,9 @@ pub fn invent(level: Level, edit rng: random.Rng) -> Mystery {
   all_parts = parts.parts_of(hidden)
   prove all_parts.has(:step(0))
   for count in 0..near_miss_count + stray_count {
-    invariant mystery.hidden == hidden and are_bystanders(mystery.coincidences, hidden)
     invariant mystery.playtests.size == crash_count + count
-    invariant mystery.playtests.count(each => contains(each.actions, hidden)) == crash_count
+
+    // The first round gives each part a near miss, since no level has more parts than near misses.
     invariant every k in 0..min(count, all_parts.size) {
       is_near_miss(mystery.playtests[crash_count + k].actions, hidden, all_parts[k])
     }
@@ -123,7 +121,6 @@ fn shuffled_deck(edit rng: random.Rng) -> List<Action> {
   claim is_deck_for([], result) and result.size == Action.all.size
 
   var deck = copy Action.all[..]
-  prove every at in 0..deck.size { Int(deck[at]) == at }
   rng.shuffle(edit deck)
   proof permutation_distinct(deck, Action.all, action => action)
   deck
@@ -144,7 +141,6 @@ fn invent_sequence(level: Level, edit deck: List<Action>, edit rng: random.Rng) 
     invariant is_deck_for(steps, deck)
       and steps.size == count
       and deck.size + count == Action.all.size
-    invariant every step in steps { step.without.is_empty() }
     invariant every j in 0..count {
       every i in 0..j { steps[i].action != steps[j].action }
     }
@@ -161,7 +157,6 @@ fn invent_sequence(level: Level, edit deck: List<Action>, edit rng: random.Rng) 
   gaps = List.filled_by(steps.size - 1, at => at + 1)
   for count, at in rng.sample(gaps, level.bans) {
     invariant is_deck_for(steps, deck) and deck.size + level.steps + count == Action.all.size
-    invariant has_one_role_each(steps) and steps.size == level.steps
     invariant steps.sum(step => step.without.size) == count
 
     steps[at].without.push(draw(edit deck))

@@ -94,7 +94,6 @@ proof fn bystanders_change_nothing(actions: [Action], steps: [Step], hidden: [St
 
   bystanders_change_no_progress(steps.size, actions, steps, hidden)
   sequence.finishing_is_containing(steps, actions)
-  sequence.finishing_is_containing(steps, mentioned(actions, hidden))
 }
 
 // Each step needs a place of its own, which leaves it little room to move.
@@ -113,7 +112,9 @@ proof fn a_flawed_outline_is_clean(places: [Int], steps: [Step], part: Part) {
 
   if are_steps_at(places, bare_outline(steps, part), steps) {
     places_are_spread(places, bare_outline(steps, part), steps)
-    if part is :ban(at, banned) { prove places[at - 1] == at - 1 and places[at] == at + 1 }
+
+    // The steps would have to be on either side of the banned action, or else in the swapped order.
+    if part is :ban(at, _) { prove places[at - 1] == at - 1 and places[at] == at + 1 }
     if part is :order(at) { prove places[at] == at }
   }
 }

@@ -40,8 +40,6 @@ pub fn parts_of(steps: [Step]) -> List<Part> {
       parts.has(part) == (is_part(part, steps) and if part is :order(later) { later < at })
     }
 
-    invariant parts.size <= steps.size + steps.sum(step => step.without.size) + at - 1
-
     parts.push(:order(at))
   }
 
