@@ -11,8 +11,9 @@
 3. Every part of the hidden sequence has a clean session that has everything but that part.
 4. A right report is always accepted, and a wrong one never is.
 5. A rejected report comes with a session that disproves it.
-6. The counts tell the truth: they count just the sessions that contain my filter.
+6. The counts tell the truth: they count just the sessions that contain the filter that I typed, and the lists agree with them.
 7. I get the test runs that I was promised, and no more, and the tester does just what I asked.
+8. An open case's screens give no hint of the hidden sequence or the coincidences, beyond what its sessions show.
 
 ## Other rules
 - A ban covers only the actions strictly between its two steps. One good attempt in a session is enough, however many others were spoiled.

@@ -23,17 +23,27 @@ Type `hSm` for "mount a horse, and later open the map, with no save in between".
 | `n`, `?`, `q` | Give up the case, show the briefing, quit |
 
 ## How sure it is
-**Proved,** for every sequence and every session of any length (src/case.stet, src/browse.stet):
-- A session is marked as crashed exactly when it contains the hidden sequence.
-- The hidden sequence never changes during a case, and no session is changed or removed.
-- A report is accepted exactly when no possible session could tell it from the hidden sequence.
-- A rejected report comes with a session that either has its steps and ran clean, or lacks them and crashed.
-- The counts are the numbers of crashed and of clean sessions that contain the filter.
-- A test run plays exactly its script. A case has at most four, and nothing else uses one up.
+The proofs cover every level and case number, and filters, scripts and sessions of any length. They stop at the values that are handed to the code that draws. `stet prove --list-claims` lists them.
 
-**Checked each time a case is made:** every step, every ban and the order of each two neighboring steps has a clean session with everything but that part. The program would stop sooner than deal a case without one. That it never has to, and how a sequence is split into parts, are only tested.
+| About | Proved | Only tested |
+|-|-|-|
+| Crashes | A session is marked as crashed exactly when it contains the hidden sequence | That the screen says CRASH for just those |
+| The bug never moves | No key changes an open case's hidden sequence, changes or removes one of its sessions, or swaps it for another case. A closed case never reopens | |
+| Making a case | It always finishes, without a panic, with 24 crashed and 48 clean sessions | That a level and a number keep giving the same case, that the sequence is as large as the level says, and that planted coincidences fit every playtest |
+| Every part matters | Every step, every ban and the order of each two neighboring steps has a clean session with everything but that part. The debrief's evidence has all of those parts and no others, and the page that it opens for one is such a session | The words and session numbers in the debrief's list, the marks on that page, and that the least ambiguous session is chosen |
+| Typing | Adding or erasing a piece changes just the one at the cursor, and moving the cursor changes none. A piece is added only for its own key. The filter has the steps in the line, in order, each with just the bans between it and the step before | That every key does its edit, and how the line is drawn |
+| Counts | The two bars are given the numbers of crashed and of clean sessions that contain the filter in the line above them | The digits and cells in the bars, and the advice below them |
+| Lists | Each list has just the sessions that belong on it, once each and newest first, and its size agrees with the counts. A row is only drawn for a session that belongs on the chosen list. The reader's marks are a real match of the filter, and there are none if it doesn't match | The numbers on the tabs, that every row is drawn and in order, the marks in a row, and the reader's words |
+| Reports | The report that's shown and filed is the filter. Judging it always ends. It's accepted exactly when no possible session could tell it from the hidden sequence. A rejection opens a session that has its steps and ran clean, or lacks them and crashed, and that's one you already had if any will do | That `!` and Enter file it, and how long judging takes |
+| Test runs | An open case allows one exactly when fewer than four have been run, and nothing else uses one up. Running a script that isn't empty always adds a session of just its actions, and opens it | That `r` and Enter ask for it, and the gauge |
+| Stars | There are three, less one for each rejection down to one, and none after giving up | The gauge |
+| No hints | The debrief is shown exactly when the case is closed. While it's open, the case refuses to give its answer, and its stars and test runs follow from what you've seen. No screen invents the case again, or tries a report, a test run or giving up without it counting | That nothing else on a screen gives a hint. The same keys are typed in two cases that have the same sessions and different secrets, and the screens have to match, colors included |
 
-**Only tested:** turning keys into a filter or a script, all that's drawn (including the lists and the marks on matched steps), the stars, and that planted coincidences fit every playtest. So is fairness: a simple detective that sees only what you see wins the first 40 cases of each level with its first report.
+The screens are tested against a plain model of the game, on generated moves (src/board.tests). That no key makes a screen panic is only tested too. So is fairness: a simple detective that sees only what you see wins the first 40 cases of each level with its first report.
+
+**Checked at run time:** that a test run, a report or giving up is only asked of a case that allows it, and that only a closed case is debriefed. If one of those failed, the key would be undone.
+
+**Taken on trust:** the claims of Stet's own libraries, and that term_ui delivers each key and draws what it's given.
 
 ## The code
 | In src/ | What it has |
@@ -42,3 +52,4 @@ Type `hSm` for "mount a horse, and later open the map, with no save in between".
 | mystery, noise, story | Inventing a bug and its playtests, and their words |
 | case, browse, draft, app | The rules of a case, the counts and lists, the line editor, and the interface's state |
 | view, board, reader, lab, dialogs, debrief, help, widgets | The screens and their keys |
+| sequence_proof, mystery_proof | Why matching is right, and why every case has its near misses |
