@@ -250,3 +250,12 @@ test "the debrief names every part, beside a session that has all but that part"
     expect helpers.model_contains(actions, rest) and not helpers.model_contains(actions, steps)
   }
 }
+
+// The bug is "tJhGl". Session 6 trades, mounts a horse and picks a lock, and only a goose saves it.
+test "the debrief doesn't blame a missing step for what a ban did" {
+  var player = Player.new(:senior, 8131)
+  debrief = player.press("n\r")
+  expect debrief.contains("#06 clean with goose between 2 and 3")
+  expect debrief.contains("clean without step 3 (lock)")
+  expect not debrief.contains("#06 clean without step 3 (lock)")
+}
