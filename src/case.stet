@@ -5,7 +5,7 @@ import ./action { Action }
 import ./compare { are_equivalent }
 import ./mystery { Coincidence, Level, Mystery }
 import ./noise
-import ./parts { Part, is_near_miss, is_part, parts_of, shows_it_matters }
+import ./parts { Part, is_misleading, is_near_miss, is_part, parts_of, shows_it_matters }
 import ./sequence { Step, contains, matches }
 
 pub const test_run_count = 4
@@ -39,6 +39,12 @@ pub type Case {
   }
   // Every part of that sequence has a clean session that shows that it matters.
   claim is_backed_by(@solution, @sessions)
+  // A step's evidence really lacks a step, if any playtest that could be its evidence does.
+  claim every each in @solution.evidence {
+    if is_misleading(@sessions[each.session].actions, @solution.steps, each.part) {
+      has_nothing_better(@sessions, @solution.steps, each.part)
+    }
+  }
   // Each test run uses up one request, and nothing else does.
   claim @sessions.count(session => session.source is :test_run) + @test_runs_left == test_run_count
   // The bug never moves, and sessions are only ever added.
@@ -69,6 +75,14 @@ pub spec fn is_backed_by(solution: Solution, sessions: [Session]) -> Bool {
         and not sessions[each.session].crashed
         and is_near_miss(sessions[each.session].actions, solution.steps, each.part)
     }
+}
+
+spec fn has_nothing_better(sessions: [Session], hidden: [Step], part: Part) -> Bool {
+  every session in sessions {
+    if session.source is :playtest(_) and is_near_miss(session.actions, hidden, part) {
+      is_misleading(session.actions, hidden, part)
+    }
+  }
 }
 
 pub fn Case.new(level: Level, seed: Int) -> Case {

@@ -99,6 +99,17 @@ test "the evidence for a part is a session that gets only that part wrong, if th
   expect hunt.solution.evidence.map(evidence => evidence.session) == [3, 1, 2, 0]
 }
 
+test "the evidence for a step never has all the steps in order" {
+  set_time_limit(120s)
+  hunt = Case.new(each(Level.all), each(1..=400))
+  unbanned = hunt.solution.steps.map(step => Step { action: step.action })
+  for evidence in hunt.solution.evidence {
+    if evidence.part is :step(_) {
+      expect not model_contains(hunt.sessions[evidence.session].actions, unbanned)
+    }
+  }
+}
+
 fn fingerprint(level: Level) -> u32 {
   var hash: u32 = 0
   for number in 1..=20 {

@@ -115,6 +115,12 @@ pub fn shows_it_matters(actions: [Action], steps: [Step], part: Part) -> Bool {
   matches(without_part(steps, part), actions) and not matches(steps, actions)
 }
 
+// The part is a step, and yet the session has every step in order, so it was a ban that saved it.
+// Such a session can still be a near miss, since a first or last step takes its ban away with it.
+pub spec fn is_misleading(actions: [Action], steps: [Step], part: Part) -> Bool {
+  part is :step(_) and contains(actions, steps.map(step => Step { action: step.action }))
+}
+
 // The debrief never blames a ban that the session kept: wherever the other parts are found in its
 // near miss, the banned action comes between the ban's two steps.
 pub proof fn a_near_miss_breaks_its_ban(
