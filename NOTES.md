@@ -8,7 +8,7 @@
 ## Rules that must always hold
 1. A session crashes exactly when it contains the hidden sequence, whether it came with the case, from a test run or with a rejected report.
 2. The bug never moves: the hidden sequence stays the same for the whole case, and no session that I've seen changes or disappears.
-3. Every part of the hidden sequence has a clean session that has everything but that part.
+3. Every part of the hidden sequence has a clean session that has everything but that part. The one that's shown for a step doesn't have all the steps in order.
 4. A right report is always accepted, and a wrong one never is.
 5. A rejected report comes with a session that disproves it.
 6. The counts tell the truth: they count just the sessions that contain the filter that I typed, and the lists agree with them.

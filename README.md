@@ -30,7 +30,7 @@ The proofs cover every level and case number, and filters, scripts and sessions 
 | Crashes | A session is marked as crashed exactly when it contains the hidden sequence | That the screen says CRASH for just those |
 | The bug never moves | No key changes an open case's hidden sequence, changes or removes one of its sessions, or swaps it for another case. A closed case never reopens | |
 | Making a case | It always finishes, without a panic, with 24 crashed and 48 clean sessions | That a level and a number keep giving the same case, that the sequence is as large as the level says, and that planted coincidences fit every playtest |
-| Every part matters | Every step, every ban and the order of each two neighboring steps has a clean session with everything but that part. The debrief's evidence has all of those parts and no others, and the page that it opens for one is such a session | The words and session numbers in the debrief's list, the marks on that page, and that the least ambiguous session is chosen |
+| Every part matters | Every step, every ban and the order of each two neighboring steps has a clean session with everything but that part, where a first or last step takes the ban beside it away too. The debrief's evidence has all of those parts and no others, and the page that it opens for one is such a session. For a step, it's one that really lacks a step and doesn't just break a ban, if the playtests have any | That they always do have one, the words and session numbers in the debrief's list, the marks on that page, and that the least ambiguous session is chosen |
 | Typing | Adding or erasing a piece changes just the one at the cursor, and moving the cursor changes none. A piece is added only for its own key. The filter has the steps in the line, in order, each with just the bans between it and the step before | That every key does its edit, and how the line is drawn |
 | Counts | The two bars are given the numbers of crashed and of clean sessions that contain the filter in the line above them | The digits and cells in the bars, and the advice below them |
 | Lists | Each list has just the sessions that belong on it, once each and newest first, and its size agrees with the counts. A row is only drawn for a session that belongs on the chosen list. The reader's marks are a real match of the filter, and there are none if it doesn't match | The numbers on the tabs, that every row is drawn and in order, the marks in a row, and the reader's words |

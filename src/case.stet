@@ -120,24 +120,30 @@ fn record(take source: Source, actions: [Action], hidden: [Step]) -> Session {
   Session { source, actions, crashed: matches(hidden, actions) }
 }
 
-// A session can be a near miss in several ways at once, so this prefers the least ambiguous.
+// A session can be a near miss in several ways at once, so this prefers one that doesn't mislead,
+// and then the least ambiguous.
 fn find_evidence(sessions: [Session], hidden: [Step], part: Part) -> Size {
   proved require is_part(part, hidden)
   proved require any session in sessions { is_near_miss(session.actions, hidden, part) }
   claim never panics
   claim result < sessions.size and is_near_miss(sessions[result].actions, hidden, part)
+  claim if is_misleading(sessions[result].actions, hidden, part) {
+    has_nothing_better(sessions, hidden, part)
+  }
 
   var candidates = List<Size>()
   for index, session in sessions {
     invariant every at in 0..index {
-      if is_near_miss(sessions[at].actions, hidden, part) { candidates.size > 0 }
+      if is_near_miss(sessions[at].actions, hidden, part) { candidates.has(at) }
     }
 
     if shows_it_matters(session.actions, hidden, part) { candidates.push(index) }
   }
 
-  candidates.min_by(index => ambiguity(sessions[index].actions, hidden))
-    else panic("a mystery has a near miss for every part")
+  candidates.min_by(index => {
+    actions = sessions[index].actions
+    (parts.misleads(actions, hidden, part), ambiguity(actions, hidden))
+  }) else panic("a mystery has a near miss for every part")
 }
 
 fn ambiguity(actions: [Action], hidden: [Step]) -> Size {

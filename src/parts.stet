@@ -121,6 +121,12 @@ pub spec fn is_misleading(actions: [Action], steps: [Step], part: Part) -> Bool 
   part is :step(_) and contains(actions, steps.map(step => Step { action: step.action }))
 }
 
+pub fn misleads(actions: [Action], steps: [Step], part: Part) -> Bool {
+  claim result == is_misleading(actions, steps, part)
+
+  part is :step(_) and matches(steps.map(step => Step { action: step.action }), actions)
+}
+
 // The debrief never blames a ban that the session kept: wherever the other parts are found in its
 // near miss, the banned action comes between the ban's two steps.
 pub proof fn a_near_miss_breaks_its_ban(
