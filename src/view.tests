@@ -259,3 +259,9 @@ test "the debrief doesn't blame a missing step for what a ban did" {
   expect debrief.contains("clean without step 3 (lock)")
   expect not debrief.contains("#06 clean without step 3 (lock)")
 }
+
+test "a report that's taller than the screen still shows its cost and its keys" {
+  var player = Player.new(:legend)
+  dialog = player.press("bCDFGcBDFGdBCFGfBCDGg!")
+  expect dialog.contains("costs a star") and dialog.contains("Enter yes")
+}
