@@ -294,3 +294,12 @@ test "Down reaches every line of a report or a test run, however long it is" {
   for _ in 0..size { seen += player.press(down) }
   for number in 1..=size { expect seen.contains(" {number}{label}") }
 }
+
+test "Down goes back to the list once the report's dialog has closed" {
+  var player = Player.new()
+
+  // The report is called off, rejected or accepted.
+  _ = player.press(each("mh!{escape}", "mh!\r{escape}\x1b[H", "mSh!\r"))
+  _ = player.press(down)
+  expect player.app.selected == 1
+}
