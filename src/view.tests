@@ -303,3 +303,9 @@ test "Down goes back to the list once the report's dialog has closed" {
   _ = player.press(down)
   expect player.app.selected == 1
 }
+
+test "Backspace erases on a terminal that sends it as Ctrl-H" {
+  var player = Player.new()
+  _ = player.press("hm\x08")
+  expect player.app.filter.actions() == [:horse]
+}
