@@ -309,3 +309,20 @@ test "Backspace erases on a terminal that sends it as Ctrl-H" {
   _ = player.press("hm\x08")
   expect player.app.filter.actions() == [:horse]
 }
+
+// Each key that terminals don't agree on, as the other tests send it and as it may also arrive.
+const spellings: List<(Str, Str)> = [
+  (backspace, "\x08"),
+  ("\x1b[A", "\x1bOA"),
+  (down, "\x1bOB"),
+  (right, "\x1bOC"),
+  (left, "\x1bOD"),
+]
+
+test "a key does the same on every screen, however the terminal sends it" {
+  (usual, other) = each(spellings)
+  var one = Player.new()
+  _ = one.press("{down}mhg{left}" + each("", "\r", "r{left}", "!", "?", "n\r{down}"))
+  var twin = copy one
+  expect one.frame_after(usual).runs() == twin.frame_after(other).runs()
+}
