@@ -90,7 +90,9 @@ pub fn edit_keys(edit draft: Draft, allows_bans: Bool) {
 
   if ui.is_pressed(:left) { draft.move_left() }
   if ui.is_pressed(:right) { draft.move_right() }
-  if ui.is_pressed(:backspace) { draft.backspace() }
+
+  // Some terminals send Backspace as Ctrl-H.
+  if ui.is_pressed(:backspace) or ui.is_pressed(:char('h'), mods: :ctrl) { draft.backspace() }
   if ui.is_pressed(:delete) { draft.delete() }
   if ui.is_pressed(:char('x')) { draft = Draft.new() }
 }
