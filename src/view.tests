@@ -326,3 +326,9 @@ test "a key does the same on every screen, however the terminal sends it" {
   var twin = copy one
   expect one.frame_after(usual).runs() == twin.frame_after(other).runs()
 }
+
+// This case's bug begins and ends with a horse.
+test "the diagnosis doesn't set an action against itself" {
+  var player = Player.new(:legend, 3)
+  expect not player.press("n\r").contains("The horse and the horse")
+}
