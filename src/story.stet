@@ -51,7 +51,10 @@ pub fn ending(session: Session, index: Size) -> Text {
 pub fn diagnosis(steps: [Step]) -> Text {
   require not steps.is_empty()
 
-  (first, last) = (steps[0].action, steps[steps.size - 1].action)
+  // A bug may end with the action that it began with.
+  first = steps[0].action
+  last = steps.last_where(step => step.action != first)?.action
+    else panic("a bug has two different actions")
   match (Int(first) + Int(last)) % 4 {
     0 => "The {first.name} code freed some memory that the {last.name} code was still fond of."
     1 => "The {last.name} turned out to be a subclass of the {first.name}. Nobody knows why."
