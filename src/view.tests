@@ -1,5 +1,6 @@
 // These tests play the game with no terminal. The bug in the first intern case is "mSh": open the
 // map, and then mount a horse with no save in between.
+import ./action { Action }
 import ./helpers
 import ./playing { Player, backspace, down, escape, left, right }
 import ./sequence { Step }
@@ -248,6 +249,35 @@ test "the debrief names every part, beside a session that has all but that part"
     name = row.cut(' ').0.to_int() else panic("a row begins with its session's number")
     actions = player.app.hunt.sessions[name - 1].actions
     expect helpers.model_contains(actions, rest) and not helpers.model_contains(actions, steps)
+  }
+}
+
+test "a page of evidence marks all the other parts, where they happened" (
+  level: Level,
+  number: u32,
+) {
+  var player = Player.new(level, number)
+  _ = player.press("n\r")
+  flaws = flaws_of(player.app.solution().steps)
+  for _ in flaws {
+    page = player.press("\r")
+    (_, rest) = flaws.first_where(((flaw, _)) => page.contains("but {flaw}, this ran clean"))
+      else panic("the headline names no part")
+
+    // A marked line has to be the next step, and an unmarked one mustn't break that step's ban.
+    var done = 0
+    for text in page.lines() {
+      action = Action.from_name(text.words().get(2) else "") else continue
+      if text.contains("◀") {
+        expect action == rest[done].action and text.contains("◀ {done + 1} of {rest.size}")
+        done += 1
+      } else if 0 < done < rest.size {
+        expect not rest[done].without.has(action)
+      }
+    }
+
+    expect done == rest.size
+    _ = player.press("{escape}{down}")
   }
 }
 
