@@ -34,7 +34,7 @@ The proofs cover every level and case number, and filters, scripts and sessions 
 | Typing | Adding or erasing a piece changes just the one at the cursor, and moving the cursor changes none. A piece is added only for its own key. The filter has the steps in the line, in order, each with just the bans between it and the step before | That every key does its edit, and how the line is drawn |
 | Counts | The two bars are given the numbers of crashed and of clean sessions that contain the filter in the line above them | The digits and cells in the bars, and the advice below them |
 | Lists | Each list has just the sessions that belong on it, once each and newest first, and its size agrees with the counts. A row is only drawn for a session that belongs on the chosen list. The reader's marks are a real match of the filter, and there are none if it doesn't match | The numbers on the tabs, that every row is drawn and in order, the marks in a row, and the reader's words |
-| Reports | The report that's shown and filed is the filter. Judging it always ends. It's accepted exactly when no possible session could tell it from the hidden sequence. A rejection opens a session that has its steps and ran clean, or lacks them and crashed, and that's one you already had if any will do | That `!` and Enter file it, and how long judging takes |
+| Reports | The report that's shown and filed is the filter. Judging it always ends. It's accepted exactly when no possible session could tell it from the hidden sequence. A rejection opens a session that has its steps and ran clean, or lacks them and crashed, and that's one you already had if any will do | That the dialog draws all of it, that `!` and Enter file it, and how long judging takes |
 | Test runs | An open case allows one exactly when fewer than four have been run, and nothing else uses one up. Running a script that isn't empty always adds a session of just its actions, and opens it | That `r` and Enter ask for it, and the gauge |
 | Stars | There are three, less one for each rejection down to one, and none after giving up | The gauge |
 | No hints | The debrief is shown exactly when the case is closed. While it's open, the case refuses to give its answer, and its stars and test runs follow from what you've seen. No screen invents the case again, or tries a report, a test run or giving up without it counting | That nothing else on a screen gives a hint. The same keys are typed in two cases that have the same sessions and different secrets, and the screens have to match, colors included |
