@@ -21,6 +21,7 @@ pub fn find_disagreement(first: [Step], second: [Step]) -> List<Action>? {
   ]
   var explored = 0
   while explored < trials.size {
+    // Each trial's progress is the one that its session really makes.
     invariant every each in trials { is_accurate(each, first, second) }
 
     // The two sequences agree on all that's been explored, and it leads to nothing new.

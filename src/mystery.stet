@@ -65,6 +65,7 @@ pub fn invent(level: Level, edit rng: random.Rng) -> Mystery {
   all_parts = parts.parts_of(hidden)
   prove all_parts.has(:step(0))
   for count in 0..near_miss_count + stray_count {
+    // The clean playtests follow the crashes, in the order that they're made.
     invariant mystery.playtests.size == crash_count + count
 
     // The first round gives each part a near miss, since no level has more parts than near misses.

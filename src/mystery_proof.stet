@@ -113,8 +113,10 @@ proof fn a_flawed_outline_is_clean(places: [Int], steps: [Step], part: Part) {
   if are_steps_at(places, bare_outline(steps, part), steps) {
     places_are_spread(places, bare_outline(steps, part), steps)
 
-    // The steps would have to be on either side of the banned action, or else in the swapped order.
+    // The steps would have to be on either side of the banned action.
     if part is :ban(at, _) { prove places[at - 1] == at - 1 and places[at] == at + 1 }
+
+    // After a swap, the later step would have to be where the earlier one's action now is.
     if part is :order(at) { prove places[at] == at }
   }
 }
