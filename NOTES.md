@@ -1,10 +1,7 @@
 # Notes
 
 ## Open questions about the spec
-- **Does the game crash at the very moment that the sequence is complete?** The spec doesn't say. Here it limps on to the end of the session, since otherwise the last line of every crashed log would give the last step away.
-- **Is the order of the steps a "part" of the sequence?** Here it is. The parts are each step, each "no X in between", and the order of each two neighboring steps.
-- **Does a report have to be spelled like the hidden sequence?** Here it doesn't. It's accepted if it picks out the same sessions among all that could ever be played, since no session could disprove it.
-- **Must a clean session miss the sequence in just one way to show that a part matters?** Here it needn't. The debrief picks the least ambiguous session, but it may list one for two parts, and the one for "2 and 3 swapped" may also hold an attempt in the right order that a ban spoiled. Ruling that out would change the playtests that a level and a number give.
+None.
 
 ## Rules that must always hold
 1. A session crashes exactly when it contains the hidden sequence, whether it came with the case, from a test run or with a rejected report.
@@ -15,16 +12,31 @@
 6. The counts tell the truth: they count just the sessions that contain the filter that I typed, and the lists agree with them.
 7. I get the test runs that I was promised, and no more, and the tester does just what I asked.
 8. An open case's screens give no hint of the hidden sequence or the coincidences, beyond what its sessions show.
+9. The notebook tells the truth: a theory is ruled out exactly when a session of the case contradicts it, and predicts a crash exactly when the script contains it.
+10. A theory keeps its steps and its number until I discard it or start the next case.
+11. The notebook costs no star or test run, and while the case is open it gives no hint beyond what the sessions show.
 
 ## Other rules
+- The game limps on to the end of a session before it crashes, so the last line of a log doesn't give the last step away.
+- The parts of a sequence are each step, each "no X in between", and the order of each two neighboring steps.
+- A report needn't be spelled like the hidden sequence. It's accepted if it picks out the same sessions among all that could ever be played.
+- A clean session may miss the sequence in more than one way, and still show that a part matters. The debrief picks the least ambiguous, but it may list one for two parts, and the one for "2 and 3 swapped" may also hold an attempt in the right order that a ban spoiled.
 - A ban covers only the actions strictly between its two steps. One good attempt in a session is enough, however many others were spoiled.
 - A ban that lacks a step on either side is shown in parentheses, and is left out of the filter and the report.
 - A report needs at least one step, and a test run at least one action. Neither has an upper limit. A long report scrolls in its dialog, with Up and Down.
 - Ctrl-H erases, like Backspace. Pasted text is ignored.
 - A rejection shows a session that's already in the case if one disproves the report. Otherwise the developers add a fresh one, which costs no test run.
 - Test runs and fresh rebuttals join the lists and the counts. Lists show the newest session first.
+- The page of a session that lacks the steps marks the longest opening part of them that it has, bans included. If the next step's action follows such an attempt, it marks the latest of those attempts and the first banned action after it, and says which step that spoiled. Otherwise it marks the latest attempt and says that the next step never follows, or that step 1 never comes. A row in a list marks only a whole match.
+- A theory is the filter, less any ban in parentheses or repeated between the same two steps, under the lowest free number from 1 to 9. Keeping one is refused, for the first reason that applies, if the filter has no step, if no possible session could tell it from a kept theory, or if nine are kept. The answer shows until the next key.
+- Loading a theory replaces the filter, with the cursor at the end. A free number does nothing.
+- The notebook opens on its first theory. A theory is ruled out by the lowest-numbered session that has its steps and ran clean, or lacks them and crashed, and test runs and rebuttals count. Discarding one doesn't ask first.
+- The lab shows what the filter, if it has a step, and each theory that still fits predict for the script. If two or more theories fit and they all agree, it warns, whatever the filter predicts, and still allows the run.
+- The page of a test run or a fresh rebuttal names the theories that fitted until then and no longer do, but only when it first opens.
+- In a closed case, the notebook also calls each theory right or wrong, as its report would have been, and none can be loaded or discarded. The next case starts with an empty one.
+- Nine theories fit on 80 by 24, in the notebook and the lab. One of over eight pieces may be cut short on screen.
 - A case starts with three stars. A solved one keeps at least one, and one that's given up gets none. Test runs cost no stars, and reports are unlimited.
-- A closed case shows the hidden sequence, its coincidences, and a clean session for each part. The marks in such a session count the steps that it has, in its own order, so without step 1 it's step 2 that's marked "1 of 4".
+- A closed case shows the hidden sequence, its coincidences, and a clean session for each part. The marks in such a session are numbered as the answer numbers its steps, so without step 1 the first mark reads "2 of 5".
 - The next case has the next number. It stays at the same level after giving up, and at legend.
 - Each case starts with 24 crashed and 48 clean playtests. Hidden sequences have two to five steps and one to three bans, and at legend one action is two of the steps.
 - The wording of a log line and the tester's name hold no clue to the sequence.
