@@ -2,7 +2,7 @@
 import ./action { Action }
 import ./helpers { keys_of, model_contains, played, sequence_of }
 import ./mystery { Level }
-import ./playing { Player, backspace, escape, left, right }
+import ./playing { Player, backspace, escape, left, marks_on, right }
 
 // A Letter picks one of the case's own actions, so that filters often match some sessions.
 type Letter = u8
@@ -128,17 +128,36 @@ fn expect_board(edit player: Player, model: Model) {
   expect marks.filter(text => not text.is_empty()) == List.filled(marked, steps)
 }
 
+// A page marks the longest opening part of the steps that its session has, and says what's next.
+fn expect_marks(page: Str, actions: [Action], steps: [Step]) {
+  var done = steps.size
+  while not model_contains(actions, steps[..done]) { done -= 1 }
+  is_spoiled = done < steps.size
+    and model_contains(actions, steps[..done] + [Step { action: steps[done].action }])
+  var marks = List.filled_by(done, at => "{at + 1} of {steps.size}")
+  if is_spoiled { marks.push("spoils step {done + 1}") }
+  expect marks_on(page).map(mark => Text(mark.cut(' ').1 else "")) == marks
+  expect page.contains("spoiled step {done + 1}.") == is_spoiled
+  expect page.contains("Step 1 never comes") == (done == 0)
+  expect page.contains("step {done + 1} never follows")
+    == (0 < done < steps.size and not is_spoiled)
+}
+
 // Reads the page of a session, checks it against the model, and returns its index.
 fn expect_page(page: Str, edit model: Model) -> Size {
   number = (page.cut('#').1 else panic("it's no session: {page}")).cut(' ').0
   index = (number.to_int() else panic("{number} is no number")) - 1
-  actions = page.lines().filter_map(text => Action.from_name(try text.words().get(2)))
+  actions = page.lines().filter_map(text => {
+    _line_number = try (try text.words().get(1)).to_int()
+    Action.from_name(try text.words().get(2))
+  })
+
   if index == model.sessions.size { model.sessions.push(actions) }
   expect actions == model.sessions[index] and page.contains("CRASH") == model.crashed(index)
   expect page.contains(" crashed.") == model.crashed(index)
   if not model.filter().is_empty() {
     expect page.contains("has your steps") == model.is_match(index)
-    expect page.count("◀") == if model.is_match(index) { model.filter().size } else { 0 }
+    expect_marks(page, actions, model.filter())
   }
 
   index

@@ -1,6 +1,7 @@
 // The screen that closes a case: the true steps, and the session that shows why each part matters.
 import extra/term_ui as ui
 import ./app { App }
+import ./attempt { Attempt }
 import ./case { Solution }
 import ./mystery { Coincidence }
 import ./parts { Part }
@@ -35,13 +36,14 @@ pub fn show(edit app: App) {
 
 pub fn show_evidence(edit app: App) {
   // The page is a clean session of the case that lacks only the part that's selected.
-  claim before reader.page(session, index, steps, _, _) {
+  claim before reader.page(session, index, steps, _, _, missing) {
     (old app).hunt.revealed() is some(solution)
       and steps == solution.steps
       and (old app).hunt.sessions.get(index) == session
       and not session.crashed
       and solution.evidence.get((old app).selected) is some(evidence)
       and index == evidence.session
+      and missing == evidence.part
       and parts.is_near_miss(session.actions, steps, evidence.part)
   }
 
@@ -51,7 +53,8 @@ pub fn show_evidence(edit app: App) {
   places = sequence.locate(parts.without_part(solution.steps, evidence.part), session.actions)
     else panic("evidence has every other part")
   headline = "With every other part, but {flaw(evidence.part, solution.steps)}, this ran clean."
-  reader.page(session, evidence.session, solution.steps, places, run(headline, notice))
+  (attempt, headlines) = (Attempt { places }, [run(headline, notice)])
+  reader.page(session, evidence.session, solution.steps, attempt, headlines, missing: evidence.part)
   widgets.key_bar([("↑↓", "scroll"), ("Esc", "back")])
 
   if widgets.is_dismissed() { app.screen = :debrief }

@@ -102,6 +102,18 @@ pub fn without_part(steps: [Step], part: Part) -> List<Step> {
   rest
 }
 
+// Returns which of the steps comes at `place` once the part is gone.
+pub fn original_step(place: Size, part: Part) -> Int {
+  claim result == kept_step(place, part)
+
+  match part {
+    :step(at) if place >= at => place + 1
+    :order(at) if place == at => at - 1
+    :order(at) if place == at - 1 => at
+    else => place
+  }
+}
+
 // A session shows that a part matters if it has everything else, and still lacks the sequence.
 pub spec fn is_near_miss(actions: [Action], steps: [Step], part: Part) -> Bool {
   not contains(actions, steps)

@@ -8,6 +8,7 @@ import ./view
 
 pub const down = "\x1b[B"
 pub const right = "\x1b[C"
+pub const home = "\x1b[H"
 pub const escape = "\x1b"
 pub const left = "\x1b[D"
 pub const backspace = "\x7f"
@@ -26,6 +27,21 @@ pub fn Player.frame_after(edit self, keys: Str) -> tui.Frame {
 
 // Types the keys, and returns the text on the screen.
 pub fn Player.press(edit self, keys: Str) -> Text { @frame_after(keys).text() }
+
+// Reads a session from the board, whichever list it's on, and returns its page.
+pub fn Player.open_session(edit self, number: Int) -> Text {
+  while not @app.listing().has(number - 1) { _ = @press("\t") }
+  row = @app.listing().find(number - 1) else panic("the list has it")
+  @press(home + down.repeat(row) + "\r")
+}
+
+// The marks on a session's page, each after the number of its line, as in "5: 1 of 3".
+pub fn marks_on(page: Str) -> List<Text> {
+  page.lines().filter_map(text => {
+    mark = try text.cut_text("◀").1
+    "{try text.words().get(1)}: {mark.cut_text("│").0.trim()}"
+  })
+}
 
 // Finds the answer by giving up on a copy of the case.
 pub fn Player.solution(self) -> Solution {

@@ -2,8 +2,10 @@
 import extra/term_ui as ui
 import extra/tui { Run, Style }
 import ./app { App }
+import ./attempt { Attempt, furthest_attempt, is_furthest }
 import ./case { Session }
 import ./draft
+import ./parts { Part }
 import ./sequence { Step }
 import ./story
 import ./widgets { line, muted, run }
@@ -24,29 +26,51 @@ pub fn show_rejection(edit app: App, index: Size) {
   if widgets.is_dismissed() { app.screen = :board }
 }
 
-// `steps` colors the actions, and the ones at `places` are marked.
-pub fn page(session: Session, index: Size, steps: [Step], places: [Size], headline: Run) {
+// `steps` colors the actions, and the ones in the attempt are marked. If it's an attempt at all but
+// one part of the steps, that's `missing`.
+pub fn page(
+  session: Session,
+  index: Size,
+  steps: [Step],
+  attempt: Attempt,
+  headlines: [Run],
+  missing: Part? = none,
+) {
   title = "Session {widgets.session_name(index)} · {widgets.author(session)}"
   ui.panel(title, height: :fill, padding: (1, 0), () => {
-    ui.styled_text([headline])
+    for headline in headlines { ui.styled_text([headline]) }
     ui.separator()
-    ui.scroll("log {index}", () => log(session, index, steps, places))
+    ui.scroll("log {index}", () => log(session, index, steps, attempt, missing))
   })
 }
 
 fn filtered_page(app: App, index: Size, prefix: Str, style: Style) {
-  // The page is the session that was asked for, and its marks are a match of the player's filter.
-  claim before page(session, shown, steps, places, _) {
+  // The page is the session that was asked for, marked as far as it gets with the player's filter.
+  claim before page(session, shown, steps, attempt, _, missing) {
     shown == index
+      and missing is none
       and app.hunt.sessions.get(index) == session
       and draft.spells(app.filter.tokens, steps)
-      and sequence.are_steps_at(places, session.actions, steps)
-      and places.size == if sequence.contains(session.actions, steps) { steps.size } else { 0 }
+      and is_furthest(attempt, steps, session.actions)
   }
 
   (session, filter) = (app.hunt.sessions[index], app.filter.steps())
-  places = sequence.locate(filter, session.actions) else []
-  page(session, index, filter, places, run(prefix + summary(session, filter), style))
+  attempt = furthest_attempt(filter, session.actions)
+  headline = run(prefix + summary(session, filter), style)
+  page(session, index, filter, attempt, [headline] + shortfall(session, filter, attempt))
+}
+
+// Says what stopped the attempt, unless it's a match.
+fn shortfall(session: Session, steps: [Step], attempt: Attempt) -> List<Run> {
+  done = attempt.places.size
+  if done == steps.size { return [] }
+  if attempt.spoiler is some(at) {
+    [run("The {session.actions[at].name} on line {at + 1} spoiled step {done + 1}.")]
+  } else if done == 0 {
+    [run("Step 1 never comes.")]
+  } else {
+    [run("It gets as far as step {done}, but step {done + 1} never follows.")]
+  }
 }
 
 fn summary(session: Session, filter: [Step]) -> Text {
@@ -64,18 +88,22 @@ table contrast(is_match: Bool, crashed: Bool) -> Str {
   false | false => "This session doesn't have your steps, and it ran clean."
 }
 
-fn log(session: Session, index: Size, steps: [Step], places: [Size]) {
+fn log(session: Session, index: Size, steps: [Step], attempt: Attempt, missing: Part?) {
   for at, action in session.actions {
-    step = places.find(at)
+    step = attempt.places.find(at)
     style = widgets.role_style(action, steps, step is not none)
     line([
       run("{at + 1}".pad_start(3) + "  ", muted),
       run(action.name, style),
       run(" ".repeat(8 - action.name.size) + story.log_line(action, index, at).pad_end(38)),
-      run(
-        if step is some(number) { "◀ {number + 1} of {places.size}" } else { "" },
-        widgets.step_style,
-      ),
+      if step is some(done) {
+        original = if missing is some(part) { parts.original_step(done, part) } else { done }
+        run("◀ {original + 1} of {steps.size}", widgets.step_style)
+      } else if attempt.spoiler == at {
+        run("◀ spoils step {attempt.places.size + 1}", widgets.ban_style)
+      } else {
+        run("")
+      },
     ])
   }
 

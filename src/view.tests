@@ -252,24 +252,38 @@ test "the debrief names every part, beside a session that has all but that part"
   }
 }
 
+// The answer's numbers for the steps that a flaw leaves, in the order that it leaves them.
+fn numbers_left(flaw: Str, size: Size) -> List<Int> {
+  var numbers = List.filled_by(size, at => at + 1)
+  numbers.retain(number => not flaw.starts_with("without step {number} "))
+  for at in 1..size {
+    if flaw == "with {at} and {at + 1} swapped" { numbers.swap(at - 1, at) }
+  }
+
+  numbers
+}
+
 test "a page of evidence marks all the other parts, where they happened" (
   level: Level,
   number: u32,
 ) {
   var player = Player.new(level, number)
   _ = player.press("n\r")
-  flaws = flaws_of(player.app.solution().steps)
+  steps = player.app.solution().steps
+  flaws = flaws_of(steps)
   for _ in flaws {
     page = player.press("\r")
-    (_, rest) = flaws.first_where(((flaw, _)) => page.contains("but {flaw}, this ran clean"))
+    (named, rest) = flaws.first_where(((flaw, _)) => page.contains("but {flaw}, this ran clean"))
       else panic("the headline names no part")
+
+    numbers = numbers_left(named, steps.size)
 
     // A marked line has to be the next step, and an unmarked one mustn't break that step's ban.
     var done = 0
     for text in page.lines() {
       action = Action.from_name(text.words().get(2) else "") else continue
       if text.contains("◀") {
-        expect action == rest[done].action and text.contains("◀ {done + 1} of {rest.size}")
+        expect action == rest[done].action and text.contains("◀ {numbers[done]} of {steps.size}")
         done += 1
       } else if 0 < done < rest.size {
         expect not rest[done].without.has(action)

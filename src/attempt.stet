@@ -1,0 +1,76 @@
+// How far a session gets with a sequence, and what stops it there.
+import ./action { Action }
+import ./sequence { Step, are_steps_at, contains, locate, matches }
+
+// The first steps happen at `places`. `spoiler` is the place of the banned action that kept the
+// next step from counting, and it's none if that step never follows, or there's no step left.
+pub data Attempt { places: List<Size>, spoiler: Size? = none }
+
+// Returns the attempt that best shows how far the session gets, which is a match if it has one.
+pub fn furthest_attempt(steps: [Step], actions: [Action]) -> Attempt {
+  claim is_furthest(result, steps, actions)
+
+  if locate(steps, actions) is some(places) { return Attempt { places } }
+  done = longest_opening(steps, actions)
+  (opening, next) = (steps[..done], steps[done])
+
+  // The latest attempt may come too late for the next step, so look for the two together.
+  followed = locate(opening + [Step { action: next.action }], actions) else return Attempt {
+    places: locate(opening, actions) else panic("the session has this opening"),
+  }
+
+  after = followed[done - 1] + 1
+  gap = actions[after..].find_where(action => next.without.has(action))
+    else panic("only a ban can have stopped the next step")
+  Attempt { places: followed[..done], spoiler: after + gap }
+}
+
+// No attempt has more steps. There's a spoiler exactly when the next step's action follows an
+// attempt that's as long, and then it follows this one, with the spoiler as the first ban between.
+pub spec fn is_furthest(attempt: Attempt, steps: [Step], actions: [Action]) -> Bool {
+  (places, done) = (attempt.places, attempt.places.size)
+  are_steps_at(places, actions, steps)
+    and (done == steps.size) == contains(actions, steps)
+    and every other: [Int] {
+      if are_steps_at(other, actions, steps) { other.size <= done }
+    }
+    and if attempt.spoiler is some(spoiler) {
+      0 < done < steps.size
+        and places[done - 1] < spoiler < actions.size
+        and steps[done].without.has(actions[spoiler])
+        and every at in places[done - 1] + 1..spoiler { not steps[done].without.has(actions[at]) }
+        and any at in spoiler + 1..actions.size { actions[at] == steps[done].action }
+    } else {
+      done == steps.size or never_follows(done, steps, actions)
+    }
+}
+
+// The action of the step at `done` comes after no attempt at the steps before it.
+spec fn never_follows(done: Int, steps: [Step], actions: [Action]) -> Bool {
+  0 <= done < steps.size and every places: [Int] {
+    if places.size == done and are_steps_at(places, actions, steps) {
+      every at in 0..actions.size {
+        if done == 0 or places[done - 1] < at { actions[at] != steps[done].action }
+      }
+    }
+  }
+}
+
+// Returns how many of the first steps the session has. It halves the range, since a filter and a
+// test run can both be long.
+fn longest_opening(steps: [Step], actions: [Action]) -> Size {
+  proved require not contains(actions, steps)
+  claim result < steps.size
+  claim contains(actions, steps[..result]) and not contains(actions, steps[..result + 1])
+
+  var found = 0, missed = steps.size
+  while found + 1 < missed {
+    invariant 0 <= found < missed <= steps.size
+    invariant contains(actions, steps[..found]) and not contains(actions, steps[..missed])
+
+    middle = (found + missed) / 2
+    if matches(steps[..middle], actions) { found = middle } else { missed = middle }
+  }
+
+  found
+}

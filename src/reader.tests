@@ -1,0 +1,60 @@
+// These tests read sessions of senior case 8131, whose bug is "tJhGl".
+import ./mystery { Level }
+import ./playing { Player, down, marks_on, right }
+
+fn with_the_answer() -> Player {
+  var player = Player.new(:senior, 8131)
+  _ = player.press("tJhGl")
+  player
+}
+
+test "a page marks the ban that spoiled the next step" {
+  var player = with_the_answer()
+  page = player.open_session(4)
+  expect marks_on(page) == ["5: 1 of 3", "7: spoils step 2"]
+  expect page.contains("The jump on line 7 spoiled step 2.")
+}
+
+test "a page says that the next step never follows" {
+  var player = with_the_answer()
+  page = player.open_session(56)
+  expect marks_on(page) == ["3: 1 of 3", "11: 2 of 3"] and page.contains("step 3 never follows")
+}
+
+test "a page says that the first step never comes" {
+  var player = with_the_answer()
+  page = player.open_session(17)
+  expect marks_on(page).is_empty() and page.contains("Step 1 never comes")
+}
+
+test "a test run's page marks the attempt that got furthest" {
+  var player = with_the_answer()
+  page = player.press("rxtjhthgl\r")
+  expect page.contains("it ran clean") and page.contains("The goose on line 6 spoiled step 3.")
+  expect marks_on(page) == ["4: 1 of 3", "5: 2 of 3", "6: spoils step 3"]
+}
+
+test "the longest playtest still fits below the reason that it doesn't match" {
+  var player = Player.new(Level.legend)
+  _ = player.press("b".repeat(17) + "\t\r")
+  for index, session in reverse copy player.app.hunt.sessions {
+    expect player.press("").contains(story.ending(session, index))
+    _ = player.press(right)
+  }
+}
+
+fn evidence_for(flaw: Str) -> Text {
+  var player = Player.new(:senior, 8131)
+  rows = player.press("n\r").lines().filter_map(line => line.cut('#').1.map(row => Text(row)))
+  row = rows.find_where(text => text.contains(flaw)) else panic("no row says {flaw}")
+  player.press(down.repeat(row) + "\r")
+}
+
+test "a page of evidence numbers its marks as the answer does" {
+  shorter = evidence_for("without step 1")
+  expect shorter.contains("Session #17")
+  expect marks_on(shorter).map(mark => Text(mark.last_bytes(6))) == ["2 of 3", "3 of 3"]
+  swapped = evidence_for("1 and 2 swapped")
+  expect swapped.contains("Session #20")
+  expect marks_on(swapped) == ["2: 2 of 3", "9: 1 of 3", "10: 3 of 3"]
+}
