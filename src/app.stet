@@ -3,6 +3,7 @@ import ./browse { Shelf, Tally }
 import ./case { Case, Solution, disproves }
 import ./draft { Draft, typed_actions }
 import ./mystery { Level }
+import ./notebook { Keeping, Notebook, Number }
 import ./sequence
 
 pub type Screen =
@@ -30,6 +31,8 @@ pub data App {
   script: Draft = Draft.new(),  // The test run that's being written.
   shelf: Shelf = :matching,
   selected: Size = 0,  // A row of the shelf's listing, or of the debrief's evidence.
+  notebook: Notebook = Notebook.new(),
+  keeping: Keeping? = none,  // The answer to the last key, if that asked to keep the filter.
 }
 
 // The screen suits the case. In particular, the debrief is shown just when the case is closed.
@@ -47,6 +50,7 @@ pub fn App.new(level: Level, number: u32) -> App {
   claim never panics
   claim result.is_consistent() and result.hunt.status is :open and result.hunt.test_runs_left == 4
   claim result.filter.tokens.is_empty() and result.script.tokens.is_empty()
+  claim every theory: Number { result.notebook.get(theory) is none }
 
   App { level, number, hunt: Case.new(level, number) }
 }
@@ -70,6 +74,13 @@ pub fn App.read_neighbor(edit self, offset: Int) {
     @selected += offset
     @read_selected()
   }
+}
+
+pub fn App.keep_filter(edit self) { @keeping = @notebook.keep(@filter.steps()) }
+
+// A free number does nothing.
+pub fn App.load_theory(edit self, number: Number) {
+  if @notebook.get(number) is some(steps) { @filter = Draft.spelling(steps) }
 }
 
 pub fn App.start_script(edit self) {

@@ -5,13 +5,25 @@ import ./app { App }
 import ./browse { Count, Shelf, Tally }
 import ./case { Session }
 import ./draft
+import ./notebook { Keeping }
 import ./sequence { Step }
 import ./widgets { line, muted, run }
 
 pub fn show(edit app: App) {
+  // The answer to `k` lasts until the next key, which still does its usual job.
+  ui.intercept_keys(_ => {
+    app.keeping = none
+    false
+  })
+
   filter_panel(app)
   ui.row(height: :fill, () => {
-    ui.panel("Sessions", width: :fill, () => session_list(edit app))
+    // The notebook's keys go here, since the legend beside them needs every row.
+    ui.column(width: :fill, () => {
+      ui.panel("Sessions", height: :fill, () => session_list(edit app))
+      widgets.key_bar([("k", "keep as a theory"), ("1-9", "load a theory")])
+    })
+
     ui.panel("Actions", width: :fixed(widgets.legend_width), padding: (1, 0), () => {
       widgets.action_legend()
       ui.spacer()
@@ -33,6 +45,11 @@ pub fn show(edit app: App) {
   widgets.edit_keys(edit app.filter, allows_bans: true)
   if ui.is_pressed(:enter) { app.read_selected() }
   if ui.is_pressed(:tab) { app.next_shelf() }
+  if ui.is_pressed(:char('k')) { app.keep_filter() }
+  for number in 1..=notebook.capacity {
+    if ui.is_pressed(:char(Char(u8('0' + number)))) { app.load_theory(number) }
+  }
+
   if ui.is_pressed(:char('r')) { app.start_script() }
   if ui.is_pressed(:char('!')) { app.start_report() }
   if ui.is_pressed(:char('n')) { app.screen = :asking(:give_up) }
@@ -54,7 +71,8 @@ fn filter_panel(app: App) {
     widgets.draft_line(app.filter, "Type an action's letter to add a step")
     count_bar("Crashed", tally.crashed, widgets.crash_style)
     count_bar("Clean", tally.clean, widgets.clean_style)
-    ui.label(" {advice(app, tally)}", style: widgets.notice)
+    message = if app.keeping is some(keeping) { answer(keeping) } else { advice(app, tally) }
+    ui.label(" {message}", style: widgets.notice)
   })
 }
 
@@ -66,6 +84,15 @@ fn count_bar(title: Str, count: Count, style: Style) {
     run("■".repeat(count.matching), style),
     run("·".repeat(count.total - count.matching), muted),
   ])
+}
+
+fn answer(keeping: Keeping) -> Text {
+  match keeping {
+    :kept(number) => "Kept as theory {number}."
+    :no_step => "Not kept: the filter has no step."
+    :same_as(number) => "Not kept: no session could tell this from theory {number}."
+    :full => "Not kept: the notebook is full."
+  }
 }
 
 fn advice(app: App, tally: Tally) -> Text {

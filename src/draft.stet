@@ -13,6 +13,23 @@ pub fn Draft.new(take tokens: List<Token> = []) -> Draft {
   Draft { cursor: tokens.size, tokens }
 }
 
+// The line that spells these steps, with the cursor at its end.
+pub fn Draft.spelling(steps: [Step]) -> Draft {
+  claim if steps.first() is some(first) and first.without.is_empty() {
+    spells(result.tokens, steps)
+  }
+
+  claim result.cursor == result.tokens.size
+
+  var tokens = List<Token>()
+  for step in steps {
+    tokens += step.without.map(banned => Token.ban(banned))
+    tokens.push(:step(step.action))
+  }
+
+  Draft.new(tokens)
+}
+
 pub fn Draft.insert(edit self, token: Token) {
   claim @tokens == old @tokens[..@cursor] + [token] + old @tokens[@cursor..]
   claim @cursor == old @cursor + 1

@@ -40,3 +40,7 @@ test "a sequence reads back from its tokens" (tokens: List<Token>) {
   steps = Draft.new(tokens).steps()
   expect Draft.new(tokens_of(steps)).steps() == steps
 }
+
+test "spelling a line's steps drops just the bans that were left out" {
+  expect Draft.spelling(typed("GhSSGm<<B>>B").steps()) == typed("hSBGm")
+}

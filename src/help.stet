@@ -11,6 +11,7 @@ const keys = [
   ("← → Bksp x", "move in the filter, erase one piece, clear it all"),
   ("↑ ↓ Enter", "choose a session and read it"),
   ("Tab", "switch lists. Unexplained sessions contradict the filter"),
+  ("k  1-9", "keep the filter as a theory, load the theory with that number"),
   ("r", "request a fresh test run, to rule out a coincidence"),
   ("!", "file the filter as your bug report"),
   ("n  ?  q", "give up the case, show this page, quit"),
@@ -25,9 +26,7 @@ pub fn show(edit app: App) {
     ui.text(
       "Build a filter that matches every crash, and no clean session. Typing hSm, for example, makes this one:"
     )
-    ui.label("")
     widgets.draft_line(Draft.new(example), "")
-    ui.label("")
     ui.text(
       "It means: mount a horse, and later open the map, with no save in between. Anything else may happen before, between and after. But testers have habits, so even a perfect fit may be a coincidence."
     )

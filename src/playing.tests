@@ -19,6 +19,14 @@ pub fn Player.new(level: Level = :intern, number: u32 = 1, size: (Int, Int) = (8
   Player { app: App.new(level, number), terminal: ui.Session.new(size) }
 }
 
+// Senior case 8131, whose bug is "tJhGl", with that kept as theory 1. Theory 2 is "tDhGl", which
+// fits every playtest too. Theory 3 is "tJh", which doesn't, and that's still the filter.
+pub fn Player.with_three_theories() -> Player {
+  var player = Player.new(:senior, 8131)
+  _ = player.press("tJhGlkxtDhGlkxtJhk")
+  player
+}
+
 // Types the keys, and returns the screen.
 pub fn Player.frame_after(edit self, keys: Str) -> tui.Frame {
   @terminal.send_keys(keys, uses_alt: false)

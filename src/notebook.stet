@@ -1,0 +1,74 @@
+// The player's rival theories. It's never given a case, so it can't cost anything or give a hint.
+import ./compare { are_equivalent }
+import ./sequence { Step }
+
+pub const capacity = 9
+pub type Number = Int where 1 <= it <= capacity
+pub data Theory { number: Number, steps: List<Step> }
+
+// What came of asking to keep a theory. All but the first are refusals.
+pub type Keeping = kept(Number) | no_step | same_as(Number) | full
+
+pub type Notebook { slots: [List<Step>?; capacity] = [none; capacity] }
+
+pub fn Notebook.new() -> Notebook { Notebook {} }
+
+// Returns the steps of the theory that has this number, or none if the number is free.
+pub fn Notebook.get(self, number: Number) -> List<Step>? { @slots[number - 1] }
+
+pub fn Notebook.theories(self) -> List<Theory> {
+  claim every theory in result { @get(theory.number) == theory.steps }
+  claim every number: Number {
+    if @get(number) is not none {
+      any theory in result { theory.number == number }
+    }
+  }
+
+  claim every row in 1..result.size { result[row - 1].number < result[row].number }
+
+  var theories = List<Theory>()
+  for at, slot in @slots {
+    if slot is some(steps) { theories.push(Theory { number: at + 1, steps }) }
+  }
+
+  theories
+}
+
+pub fn Notebook.keep(edit self, steps: [Step]) -> Keeping {
+  // A refusal gives the first reason that applies, and a new theory takes the lowest free number.
+  claim (result is :no_step) == steps.is_empty()
+  claim match result {
+    :no_step => true
+    :same_as(number) => (old self).has_twin(number, steps)
+    :full => every number: Number {
+      (old self).get(number) is not none and not (old self).has_twin(number, steps)
+    }
+    :kept(free) => (old self).get(free) is none and every number: Number {
+      (number >= free or (old self).get(number) is not none)
+        and not (old self).has_twin(number, steps)
+    }
+  }
+
+  // No other theory changes.
+  claim every number: Number {
+    if result == :kept(number) {
+      @get(number) == steps
+    } else {
+      @get(number) == (old self).get(number)
+    }
+  }
+
+  if steps.is_empty() { return :no_step }
+  for theory in @theories() {
+    if compare.find_disagreement(theory.steps, steps) is none { return :same_as(theory.number) }
+  }
+
+  free = @slots.find_where(slot => slot is none) else return :full
+  @slots[free] = copy steps
+  :kept(free + 1)
+}
+
+// No possible session could tell these steps from the theory that has this number.
+pub spec fn Notebook.has_twin(self, number: Number, steps: [Step]) -> Bool {
+  @get(number) is some(kept) and are_equivalent(kept, steps)
+}
