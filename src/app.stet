@@ -3,7 +3,7 @@ import ./browse { Shelf, Tally }
 import ./case { Case, Solution, disproves }
 import ./draft { Draft, typed_actions }
 import ./mystery { Level }
-import ./notebook { Keeping, Notebook, Number }
+import ./notebook { Keeping, Notebook, Number, Theory }
 import ./sequence
 
 pub type Screen =
@@ -11,6 +11,7 @@ pub type Screen =
   | briefing
   | reading(session: Size)
   | scripting
+  | notebook
   | asking(Question)
   | rejected(session: Size)  // Shows the session that disproves the report.
   | debrief                  // The case is closed.
@@ -32,6 +33,7 @@ pub data App {
   shelf: Shelf = :matching,
   selected: Size = 0,  // A row of the shelf's listing, or of the debrief's evidence.
   notebook: Notebook = Notebook.new(),
+  chosen: Size = 0,          // A row of the notebook.
   keeping: Keeping? = none,  // The answer to the last key, if that asked to keep the filter.
 }
 
@@ -42,7 +44,7 @@ pub spec fn App.is_consistent(self) -> Bool {
     :reading(index) => index < @hunt.sessions.size
     :rejected(index) =>
       index < @hunt.sessions.size and disproves(@hunt.sessions[index], @filter.steps())
-    :board | :briefing | :asking(_) | :debrief | :evidence => true
+    :board | :briefing | :notebook | :asking(_) | :debrief | :evidence => true
   }
 }
 
@@ -81,6 +83,31 @@ pub fn App.keep_filter(edit self) { @keeping = @notebook.keep(@filter.steps()) }
 // A free number does nothing.
 pub fn App.load_theory(edit self, number: Number) {
   if @notebook.get(number) is some(steps) { @filter = Draft.spelling(steps) }
+}
+
+pub fn App.open_notebook(edit self) {
+  @screen = :notebook
+  @chosen = 0
+}
+
+pub fn App.chosen_theory(self) -> Theory? { @notebook.theories().get(@chosen) }
+
+pub fn App.load_chosen(edit self) {
+  theory = @chosen_theory() else return
+  @load_theory(theory.number)
+  @screen = :board
+}
+
+pub fn App.discard_chosen(edit self) {
+  claim every number: Number {
+    if (old self).chosen_theory()?.number == number {
+      @notebook.get(number) is none
+    } else {
+      @notebook.get(number) == (old @notebook).get(number)
+    }
+  }
+
+  if @chosen_theory() is some(theory) { @notebook.discard(theory.number) }
 }
 
 pub fn App.start_script(edit self) {

@@ -21,7 +21,7 @@ pub fn show(edit app: App) {
     // The notebook's keys go here, since the legend beside them needs every row.
     ui.column(width: :fill, () => {
       ui.panel("Sessions", height: :fill, () => session_list(edit app))
-      widgets.key_bar([("k", "keep as a theory"), ("1-9", "load a theory")])
+      widgets.key_bar([("k", "keep as a theory"), ("1-9", "load one"), ("o", "notebook")])
     })
 
     ui.panel("Actions", width: :fixed(widgets.legend_width), padding: (1, 0), () => {
@@ -50,6 +50,7 @@ pub fn show(edit app: App) {
     if ui.is_pressed(:char(Char(u8('0' + number)))) { app.load_theory(number) }
   }
 
+  if ui.is_pressed(:char('o')) { app.open_notebook() }
   if ui.is_pressed(:char('r')) { app.start_script() }
   if ui.is_pressed(:char('!')) { app.start_report() }
   if ui.is_pressed(:char('n')) { app.screen = :asking(:give_up) }

@@ -1,10 +1,24 @@
-// The player's rival theories. It's never given a case, so it can't cost anything or give a hint.
+// The player's rival theories, and what the sessions say of them. It's never given a case, so it
+// can't cost anything or give a hint.
+import ./case { Session, disproves }
 import ./compare { are_equivalent }
-import ./sequence { Step }
+import ./sequence { Step, matches }
 
 pub const capacity = 9
 pub type Number = Int where 1 <= it <= capacity
 pub data Theory { number: Number, steps: List<Step> }
+
+// Returns the index of the first session that contradicts the theory, or none if it still fits.
+pub fn Theory.ruled_out_by(self, sessions: [Session]) -> Size? {
+  claim (result is none) == every session in sessions { not disproves(session, @steps) }
+  claim if result is some(index) {
+    index < sessions.size
+      and disproves(sessions[index], @steps)
+      and every earlier in 0..index { not disproves(sessions[earlier], @steps) }
+  }
+
+  sessions.find_where(session => session.crashed != matches(@steps, session.actions))
+}
 
 // What came of asking to keep a theory. All but the first are refusals.
 pub type Keeping = kept(Number) | no_step | same_as(Number) | full
@@ -71,4 +85,11 @@ pub fn Notebook.keep(edit self, steps: [Step]) -> Keeping {
 // No possible session could tell these steps from the theory that has this number.
 pub spec fn Notebook.has_twin(self, number: Number, steps: [Step]) -> Bool {
   @get(number) is some(kept) and are_equivalent(kept, steps)
+}
+
+pub fn Notebook.discard(edit self, number: Number) {
+  claim @get(number) is none
+  claim every other: Number { other == number or @get(other) == (old self).get(other) }
+
+  @slots[number - 1] = none
 }

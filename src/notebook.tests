@@ -48,6 +48,8 @@ test "a full notebook gives the other reasons first, and none of it costs anythi
 test "the board and the briefing teach the notebook's keys" {
   var player = Player.new()
   board = player.press("")
-  expect board.contains("k keep") and board.contains("1-9 load") and board.contains("(any capital)")
-  expect player.press("?").contains("keep the filter as a theory")
+  expect board.contains("k keep") and board.contains("1-9 load") and board.contains("o notebook")
+  expect board.contains("(any capital)")
+  briefing = player.press("?")
+  expect briefing.contains("keep the filter as a theory") and briefing.contains("open the notebook")
 }

@@ -7,11 +7,13 @@ import ./mystery { Level }
 import ./view
 
 pub const down = "\x1b[B"
+pub const up = "\x1b[A"
 pub const right = "\x1b[C"
 pub const home = "\x1b[H"
 pub const escape = "\x1b"
 pub const left = "\x1b[D"
 pub const backspace = "\x7f"
+pub const delete = "\x1b[3~"
 
 pub data Player { app: App, terminal: ui.Session }
 
@@ -49,6 +51,13 @@ pub fn marks_on(page: Str) -> List<Text> {
     mark = try text.cut_text("◀").1
     "{try text.words().get(1)}: {mark.cut_text("│").0.trim()}"
   })
+}
+
+// The rows that are inside a panel's left border, each with single spaces between its words.
+pub fn rows_of(screen: Str) -> List<Text> {
+  screen.lines()
+    .filter_map(text => (try text.split_text("│").get(1)).words().map(word => Text(word)).join(" "))
+    .filter(row => not row.is_empty())
 }
 
 // Finds the answer by giving up on a copy of the case.

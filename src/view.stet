@@ -10,6 +10,7 @@ import ./help
 import ./lab
 import ./mystery { Level }
 import ./reader
+import ./theories
 import ./widgets { muted, notice, run }
 
 pub fn show(edit app: App) {
@@ -39,6 +40,7 @@ pub fn show(edit app: App) {
     :board => board.show(edit app)
     :briefing => help.show(edit app)
     :scripting => lab.show(edit app)
+    :notebook => theories.show(edit app)
     :reading(index) => reader.show(edit app, index)
     :asking(question) => {
       board.show(edit app)

@@ -90,11 +90,14 @@ pub fn edit_keys(edit draft: Draft, allows_bans: Bool) {
 
   if ui.is_pressed(:left) { draft.move_left() }
   if ui.is_pressed(:right) { draft.move_right() }
-
-  // Some terminals send Backspace as Ctrl-H.
-  if ui.is_pressed(:backspace) or ui.is_pressed(:char('h'), mods: :ctrl) { draft.backspace() }
+  if is_backspace() { draft.backspace() }
   if ui.is_pressed(:delete) { draft.delete() }
   if ui.is_pressed(:char('x')) { draft = Draft.new() }
+}
+
+// Some terminals send Backspace as Ctrl-H.
+pub fn is_backspace() -> Bool {
+  ui.is_pressed(:backspace) or ui.is_pressed(:char('h'), mods: :ctrl)
 }
 
 pub fn is_dismissed() -> Bool {

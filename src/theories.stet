@@ -1,0 +1,81 @@
+// The notebook's screen: each theory, and how it stands with the sessions.
+import extra/term_ui as ui
+import extra/tui { Run }
+import ./app { App }
+import ./browse { Tally }
+import ./draft { Draft }
+import ./notebook { Theory }
+import ./sequence { Step }
+import ./widgets { line, muted, run }
+
+pub fn show(edit app: App) {
+  // Nothing here costs a star or a test run.
+  claim identical(app.hunt, old app.hunt)
+
+  // A theory is only discarded when the player asks.
+  claim before App.discard_chosen(_) {
+    widgets.is_backspace returned true or ui.is_pressed(:delete) returned true
+  }
+
+  theories = app.notebook.theories()
+  ui.panel("Notebook", height: :fill, () => {
+    if theories.is_empty() { return explain_keeping() }
+    app.chosen = ui.list("theories", theories.size, app.chosen, row => entry(app, theories[row]))
+  })
+
+  widgets.key_bar([("↑↓", "choose"), ("Enter", "load"), ("Bksp Del", "discard"), ("Esc", "back")])
+
+  if ui.is_pressed(:enter) { app.load_chosen() }
+  if widgets.is_backspace() or ui.is_pressed(:delete) { app.discard_chosen() }
+  if ui.is_pressed(:escape) { app.screen = :board }
+}
+
+fn explain_keeping() {
+  ui.column(
+    padding: (1, 0),
+    () => ui.text(
+      "The notebook is empty. On the board, press k to keep the filter as a theory. You can keep nine, and see here which of them still fit every session."
+    ),
+  )
+}
+
+// It takes two rows, so that nine fit on a screen of 24.
+fn entry(app: App, theory: Theory) {
+  // What's said of a theory comes from its own steps, and from all the case's sessions.
+  claim before pieces(steps) { steps == theory.steps }
+  claim before standing(tally, ruled_out_by) {
+    tally == browse.tally(app.hunt.sessions, theory.steps)
+      and ruled_out_by == theory.ruled_out_by(app.hunt.sessions)
+  }
+
+  sessions = app.hunt.sessions
+  line([run(" {theory.number} ", widgets.bold)] + pieces(theory.steps))
+  line(standing(browse.tally(sessions, theory.steps), theory.ruled_out_by(sessions)))
+}
+
+// These are narrower than the filter's chips, so that any eight fit on 80 columns.
+fn pieces(steps: [Step]) -> List<Run> {
+  var runs = List<Run>()
+  for token in Draft.spelling(steps).tokens {
+    if not runs.is_empty() { runs.push(run(", ", muted)) }
+    runs.push(match token {
+      :step(action) => run(action.name, widgets.step_style)
+      :ban(action) => run("no {action.name}", widgets.ban_style)
+    })
+  }
+
+  runs
+}
+
+fn standing(tally: Tally, ruled_out_by: Size?) -> List<Run> {
+  (crashed, clean) = (tally.crashed, tally.clean)
+  [
+    run("{crashed.matching} of {crashed.total} crashed".pad_start(19)),
+    run("{clean.matching} of {clean.total} clean".pad_start(17) + "   "),
+    if ruled_out_by is some(index) {
+      run("ruled out by {widgets.session_name(index)}", muted)
+    } else {
+      run("fits", widgets.notice)
+    },
+  ]
+}
