@@ -12,6 +12,7 @@ pub type Screen =
   | reading(session: Size)
   | scripting
   | notebook
+  | ruled_out(Theory, session: Size)  // Shows the session that rules the theory out.
   | asking(Question)
   | rejected(session: Size)  // Shows the session that disproves the report.
   | debrief                  // The case is closed.
@@ -44,6 +45,8 @@ pub spec fn App.is_consistent(self) -> Bool {
     :reading(index) => index < @hunt.sessions.size
     :rejected(index) =>
       index < @hunt.sessions.size and disproves(@hunt.sessions[index], @filter.steps())
+    :ruled_out(theory, index) =>
+      @notebook.get(theory.number) == theory.steps and theory.ruled_out_by(@hunt.sessions) == index
     :board | :briefing | :notebook | :asking(_) | :debrief | :evidence => true
   }
 }
@@ -96,6 +99,12 @@ pub fn App.load_chosen(edit self) {
   theory = @chosen_theory() else return
   @load_theory(theory.number)
   @screen = :board
+}
+
+// Opens the session that rules out the chosen theory, if there is one.
+pub fn App.explain_chosen(edit self) {
+  theory = @chosen_theory() else return
+  if theory.ruled_out_by(@hunt.sessions) is some(index) { @screen = :ruled_out(theory, index) }
 }
 
 pub fn App.discard_chosen(edit self) {

@@ -12,7 +12,7 @@ const keys = [
   ("↑ ↓ Enter", "choose a session and read it"),
   ("Tab", "switch lists. Unexplained sessions contradict the filter"),
   ("k  1-9", "keep the filter as a theory, load the theory with that number"),
-  ("o", "open the notebook, to see which theories still fit"),
+  ("o", "open the notebook, where w shows why a theory is ruled out"),
   ("r", "request a fresh test run, to rule out a coincidence"),
   ("!", "file the filter as your bug report"),
   ("n  ?  q", "give up the case, show this page, quit"),

@@ -1,10 +1,11 @@
-// The screen for reading one session, with the filter's steps marked in it.
+// The screen for reading one session, with the steps of the filter or of a theory marked in it.
 import extra/term_ui as ui
 import extra/tui { Run, Style }
 import ./app { App }
 import ./attempt { Attempt, furthest_attempt, is_furthest }
 import ./case { Session }
 import ./draft
+import ./notebook { Theory }
 import ./parts { Part }
 import ./sequence { Step }
 import ./story
@@ -24,6 +25,31 @@ pub fn show_rejection(edit app: App, index: Size) {
   widgets.key_bar([("↑↓", "scroll"), ("Esc", "back to work")])
 
   if widgets.is_dismissed() { app.screen = :board }
+}
+
+pub fn show_ruling(edit app: App, theory: Theory, index: Size) {
+  // The page is the session that was asked for, marked as far as it gets with the theory.
+  claim before page(session, shown, steps, attempt, _, missing) {
+    shown == index
+      and missing is none
+      and (old app).hunt.sessions.get(index) == session
+      and steps == theory.steps
+      and is_furthest(attempt, steps, session.actions)
+  }
+
+  (session, steps) = (app.hunt.sessions[index], theory.steps)
+  attempt = furthest_attempt(steps, session.actions)
+  reason = if session.crashed {
+    "lacks its steps, yet it crashed"
+  } else {
+    "has its steps, yet it ran clean"
+  }
+
+  headline = run("Theory {theory.number} is ruled out. This session {reason}.", widgets.notice)
+  page(session, index, steps, attempt, [headline] + shortfall(session, steps, attempt))
+  widgets.key_bar([("↑↓", "scroll"), ("Esc", "back")])
+
+  if widgets.is_dismissed() { app.screen = :notebook }
 }
 
 // `steps` colors the actions, and the ones in the attempt are marked. If it's an attempt at all but

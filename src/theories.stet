@@ -23,8 +23,15 @@ pub fn show(edit app: App) {
     app.chosen = ui.list("theories", theories.size, app.chosen, row => entry(app, theories[row]))
   })
 
-  widgets.key_bar([("↑↓", "choose"), ("Enter", "load"), ("Bksp Del", "discard"), ("Esc", "back")])
+  widgets.key_bar([
+    ("↑↓", "choose"),
+    ("w", "why ruled out"),
+    ("Enter", "load"),
+    ("Bksp Del", "discard"),
+    ("Esc", "back"),
+  ])
 
+  if ui.is_pressed(:char('w')) { app.explain_chosen() }
   if ui.is_pressed(:enter) { app.load_chosen() }
   if widgets.is_backspace() or ui.is_pressed(:delete) { app.discard_chosen() }
   if ui.is_pressed(:escape) { app.screen = :board }

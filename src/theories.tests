@@ -1,5 +1,5 @@
 import ./helpers { sequence_of }
-import ./playing { Player, backspace, delete, down, escape, rows_of, up }
+import ./playing { Player, backspace, delete, down, escape, marks_on, rows_of, up }
 
 fn numbers(player: Player) -> List<Int> { player.app.notebook.theories().map(each => each.number) }
 
@@ -27,6 +27,30 @@ test "a test run counts for the theories, and against them" {
 test "a rebuttal rules a theory out too" {
   var player = Player.with_three_theories()
   expect rows_of(player.press("2!\r{escape}o"))[3].ends_with("ruled out by #73")
+}
+
+test "w does nothing on a theory that fits" {
+  var player = Player.with_three_theories()
+  expect player.press("o") == player.press("w")
+}
+
+test "w opens the session that rules a theory out, and Esc comes back to that theory" {
+  var player = Player.with_three_theories()
+  list = player.frame_after("xo{down}{down}").runs()
+  page = player.press("w")
+  expect page.contains("Session #01") and marks_on(page) == ["3: 1 of 2", "5: 2 of 2"]
+  expect page.contains("Theory 3 is ruled out. This session has its steps, yet it ran clean.")
+  expect player.frame_after(escape).runs() == list
+  expect player.press("{up}\r").contains("no dive   horse")
+}
+
+test "w shows where the theory failed, whatever the filter is" {
+  var player = Player.with_three_theories()
+  page = player.press("rxtdhl\r{escape}o{down}w")
+  expect page.contains("Session #73") and marks_on(page) == ["1: 1 of 3", "2: spoils step 2"]
+  expect page.contains("lacks its steps, yet it crashed")
+  expect page.contains("The dive on line 2 spoiled step 2.")
+  expect player.app.filter.steps() == sequence_of("tJh")
 }
 
 test "Esc leaves the board as it was" {
@@ -64,7 +88,7 @@ test "an empty notebook explains k, and only Esc does anything there" {
   var player = Player.new()
   empty = player.press(each("o", "hko{delete}"))
   expect empty.contains("press k to keep the filter as a theory")
-  expect player.press("{down}\r{delete}{backspace}") == empty
+  expect player.press("{down}w\r{delete}{backspace}") == empty
   expect player.press(escape).contains("Filter")
 }
 

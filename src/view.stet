@@ -41,6 +41,7 @@ pub fn show(edit app: App) {
     :briefing => help.show(edit app)
     :scripting => lab.show(edit app)
     :notebook => theories.show(edit app)
+    :ruled_out(theory, index) => reader.show_ruling(edit app, theory, index)
     :reading(index) => reader.show(edit app, index)
     :asking(question) => {
       board.show(edit app)
