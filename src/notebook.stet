@@ -1,8 +1,9 @@
 // The player's rival theories, and what the sessions say of them. It's never given a case, so it
 // can't cost anything or give a hint.
+import ./action { Action }
 import ./case { Session, disproves }
 import ./compare { are_equivalent }
-import ./sequence { Step, matches }
+import ./sequence { Step, contains, matches }
 
 pub const capacity = 9
 pub type Number = Int where 1 <= it <= capacity
@@ -10,7 +11,7 @@ pub data Theory { number: Number, steps: List<Step> }
 
 // Returns the index of the first session that contradicts the theory, or none if it still fits.
 pub fn Theory.ruled_out_by(self, sessions: [Session]) -> Size? {
-  claim (result is none) == every session in sessions { not disproves(session, @steps) }
+  claim (result is none) == fits(@steps, sessions)
   claim if result is some(index) {
     index < sessions.size
       and disproves(sessions[index], @steps)
@@ -18,6 +19,21 @@ pub fn Theory.ruled_out_by(self, sessions: [Session]) -> Size? {
   }
 
   sessions.find_where(session => session.crashed != matches(@steps, session.actions))
+}
+
+pub spec fn fits(steps: [Step], sessions: [Session]) -> Bool {
+  every session in sessions { not disproves(session, steps) }
+}
+
+// There are rivals to choose among, and however the script ends, it would favor none of them.
+pub fn cannot_tell_apart(rivals: [Theory], script: [Action]) -> Bool {
+  claim result
+    == (rivals.size >= 2 and every one in rivals {
+      every other in rivals { contains(script, one.steps) == contains(script, other.steps) }
+    })
+
+  rivals.size >= 2
+    and rivals.all(theory => matches(theory.steps, script) == matches(rivals[0].steps, script))
 }
 
 // What came of asking to keep a theory. All but the first are refusals.
@@ -46,6 +62,17 @@ pub fn Notebook.theories(self) -> List<Theory> {
   }
 
   theories
+}
+
+// Returns the theories that no session has ruled out.
+pub fn Notebook.fitting(self, sessions: [Session]) -> List<Theory> {
+  claim every theory: Theory {
+    result.has(theory) == (@get(theory.number) == theory.steps and fits(theory.steps, sessions))
+  }
+
+  claim every row in 1..result.size { result[row - 1].number < result[row].number }
+
+  @theories().filter(theory => theory.ruled_out_by(sessions) is none)
 }
 
 pub fn Notebook.keep(edit self, steps: [Step]) -> Keeping {

@@ -29,6 +29,17 @@ pub fn Player.with_three_theories() -> Player {
   player
 }
 
+// They all fit the playtests of that case, and the longest have eight pieces.
+pub const nine_rivals = [
+  "tJhGl", "tDhGl", "tJDhGl", "tCDJThGl", "tCJhGl", "tCDhGl", "tJHhGl", "tJhGHl", "tDHThGLl",
+]
+
+pub fn Player.with_nine_rivals() -> Player {
+  var player = Player.new(:senior, 8131)
+  for keys in nine_rivals { _ = player.press("x{keys}k") }
+  player
+}
+
 // Types the keys, and returns the screen.
 pub fn Player.frame_after(edit self, keys: Str) -> tui.Frame {
   @terminal.send_keys(keys, uses_alt: false)

@@ -35,8 +35,10 @@ pub fn author(session: Session) -> Text {
   }
 }
 
-pub fn outcome(session: Session) -> Run {
-  if session.crashed { run("CRASH", crash_style) } else { run("clean", clean_style) }
+pub fn outcome(session: Session) -> Run { crash_or_clean(session.crashed) }
+
+pub fn crash_or_clean(is_crash: Bool) -> Run {
+  if is_crash { run("CRASH", crash_style) } else { run("clean", clean_style) }
 }
 
 // The style of a session's action, by the role that it has in the filter.

@@ -1,0 +1,56 @@
+import ./playing { Player, escape, nine_rivals, rows_of }
+
+const warning = "this run can't tell them apart"
+
+fn predictions_on(screen: Str) -> List<Text> {
+  rows_of(screen).filter(row => row.starts_with("Filter ") or row.starts_with("Theory "))
+}
+
+test "the lab predicts for the filter and the theories that fit, as the script is written" {
+  var player = Player.with_three_theories()
+  (script, outcomes) = each(
+    ("thl", ["CRASH", "CRASH", "CRASH"]),
+    ("tjhl", ["clean", "clean", "CRASH"]),
+    ("tdhl", ["CRASH", "CRASH", "clean"]),
+  )
+  screen = player.press("rx{script}")
+  expect predictions_on(screen)
+    == ["Filter {outcomes[0]} tJh", "Theory 1 {outcomes[1]} tJhGl", "Theory 2 {outcomes[2]} tDhGl"]
+  expect screen.contains(warning) == (script == "thl")
+}
+
+test "the warning ignores the filter, and allows the run" {
+  var player = Player.with_three_theories()
+  screen = player.press("r")
+  expect predictions_on(screen)
+    == ["Filter CRASH tJh", "Theory 1 clean tJhGl", "Theory 2 clean tDhGl"]
+  expect screen.contains(warning) and player.press("\r").contains("Session #73")
+}
+
+test "one theory that fits has no rival to be told from" {
+  var player = Player.with_three_theories()
+  screen = player.press("rxtdhl\r{escape}rl")
+  expect predictions_on(screen) == ["Filter CRASH tJh", "Theory 1 CRASH tJhGl"]
+  expect not screen.contains(warning)
+}
+
+test "a filter with no step predicts nothing" {
+  var player = Player.new()
+  expect not player.press("Srh").contains("Predictions")
+}
+
+test "the advice allows that bare steps may just lack a step" {
+  var player = Player.new()
+  expect rows_of(player.press("r")).join(" ").contains("or may just lack a step")
+}
+
+test "nine theories fit in the lab, with the warning, the advice and the keys" {
+  var player = Player.with_nine_rivals()
+  screen = player.press("r")
+  for at, keys in nine_rivals { expect screen.contains("Theory {at + 1} CRASH {keys} ") }
+  for phrase in [warning, "Filter   CRASH", "4 runs left", "t trade wares", "Esc cancel"] {
+    expect screen.contains(phrase)
+  }
+
+  expect not screen.contains("…")
+}
