@@ -34,8 +34,9 @@ pub data App {
   shelf: Shelf = :matching,
   selected: Size = 0,  // A row of the shelf's listing, or of the debrief's evidence.
   notebook: Notebook = Notebook.new(),
-  chosen: Size = 0,          // A row of the notebook.
+  chosen: Size = 0,  // A row of the notebook.
   keeping: Keeping? = none,  // The answer to the last key, if that asked to keep the filter.
+  is_fresh: Bool = false,  // The session that's being read is new, and is open for the first time.
 }
 
 // The screen suits the case. In particular, the debrief is shown just when the case is closed.
@@ -70,7 +71,9 @@ pub fn App.next_shelf(edit self) {
 }
 
 pub fn App.read_selected(edit self) {
-  if @listing().get(@selected) is some(index) { @screen = :reading(index) }
+  index = @listing().get(@selected) else return
+  @screen = :reading(index)
+  @is_fresh = false
 }
 
 // Turns to the session that's `offset` rows further down the list, if there is one.
@@ -140,6 +143,7 @@ pub fn App.run_script(edit self) {
     identical(self, old self)
   } else {
     @screen is :reading(index)
+      and @is_fresh
       and index == old @hunt.sessions.size
       and @hunt.sessions.size == index + 1
       and @hunt.sessions[index].source is :test_run
@@ -150,6 +154,7 @@ pub fn App.run_script(edit self) {
   index = @hunt.run_test(@script.actions())
   @select(index)
   @screen = :reading(index)
+  @is_fresh = true
 }
 
 pub fn App.start_report(edit self) {
@@ -169,14 +174,17 @@ pub fn App.submit(edit self) {
       and @screen is :rejected(index)
       and index < @hunt.sessions.size
       and disproves(@hunt.sessions[index], @filter.steps())
+      and @is_fresh == (index >= old @hunt.sessions.size)
   }
 
+  seen = @hunt.sessions.size
   match @hunt.submit(@filter.steps()) {
     :accepted => @start_debrief()
     :rejected(index) => {
       @shelf = :unexplained
       @select(index)
       @screen = :rejected(index)
+      @is_fresh = index >= seen
     }
   }
 }

@@ -75,6 +75,19 @@ pub fn Notebook.fitting(self, sessions: [Session]) -> List<Theory> {
   @theories().filter(theory => theory.ruled_out_by(sessions) is none)
 }
 
+// Returns the theories that fitted until the session at `index` came, and no longer do.
+pub fn Notebook.first_ruled_out_by(self, sessions: [Session], index: Size) -> List<Number> {
+  require index < sessions.size
+  claim every number: Number {
+    result.has(number)
+      == (@get(number) is some(steps)
+        and fits(steps, sessions[..index])
+        and disproves(sessions[index], steps))
+  }
+
+  @theories().filter(theory => theory.ruled_out_by(sessions) == index).map(theory => theory.number)
+}
+
 pub fn Notebook.keep(edit self, steps: [Step]) -> Keeping {
   // A refusal gives the first reason that applies, and a new theory takes the lowest free number.
   claim (result is :no_step) == steps.is_empty()

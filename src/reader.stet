@@ -5,7 +5,7 @@ import ./app { App }
 import ./attempt { Attempt, furthest_attempt, is_furthest }
 import ./case { Session }
 import ./draft
-import ./notebook { Theory }
+import ./notebook { Number, Theory }
 import ./parts { Part }
 import ./sequence { Step }
 import ./story
@@ -82,8 +82,21 @@ fn filtered_page(app: App, index: Size, prefix: Str, style: Style) {
 
   (session, filter) = (app.hunt.sessions[index], app.filter.steps())
   attempt = furthest_attempt(filter, session.actions)
-  headline = run(prefix + summary(session, filter), style)
-  page(session, index, filter, attempt, [headline] + shortfall(session, filter, attempt))
+  var headlines =
+    [run(prefix + summary(session, filter), style)] + shortfall(session, filter, attempt)
+  if app.is_fresh {
+    headlines += news(app.notebook.first_ruled_out_by(app.hunt.sessions, index))
+  }
+
+  page(session, index, filter, attempt, headlines)
+}
+
+// Names the theories that a fresh session has ruled out, if there are any.
+fn news(numbers: [Number]) -> List<Run> {
+  last = numbers.last() else return []
+  others = numbers[..numbers.size - 1].map(number => "{number}").join(", ")
+  names = if others.is_empty() { "theory {last}" } else { "theories {others} and {last}" }
+  [run("This rules out {names}.", widgets.notice)]
 }
 
 // Says what stopped the attempt, unless it's a match.

@@ -1,6 +1,6 @@
 // These tests read sessions of senior case 8131, whose bug is "tJhGl".
 import ./mystery { Level }
-import ./playing { Player, down, marks_on, right }
+import ./playing { Player, down, escape, left, marks_on, right }
 
 fn with_the_answer() -> Player {
   var player = Player.new(:senior, 8131)
@@ -57,4 +57,44 @@ test "a page of evidence numbers its marks as the answer does" {
   swapped = evidence_for("1 and 2 swapped")
   expect swapped.contains("Session #20")
   expect marks_on(swapped) == ["2: 2 of 3", "9: 1 of 3", "10: 3 of 3"]
+}
+
+test "a test run names just the theories that it has ruled out" {
+  var player = Player.with_three_theories()
+  page = player.press("rxtdhl\r")
+  expect page.contains("Session #73") and page.contains("CRASH")
+  expect page.contains("This rules out theory 2.")
+}
+
+test "a test run doesn't name a theory that was ruled out already" {
+  var player = Player.with_three_theories()
+  page = player.press("r\r")
+  expect page.contains("has your steps, yet it ran clean") and not page.contains("rules out")
+}
+
+test "a test run can rule out several theories" {
+  var player = Player.with_nine_rivals()
+  expect player.press("rxtdhl\r").contains("This rules out theories 2, 3, 4, 6 and 9.")
+}
+
+test "a fresh rebuttal names the theories that it has ruled out, and marks the filter" {
+  var player = Player.with_three_theories()
+  page = player.press("2!\r")
+  expect page.contains("Report rejected") and page.contains("Session #73")
+  expect page.contains("This rules out theory 2.")
+  expect marks_on(page) == ["6: 1 of 3", "9: spoils step 2"]
+  expect page.contains("The dive on line 9 spoiled step 2.")
+}
+
+test "a page names no theory when it's opened again" {
+  var player = Player.with_three_theories()
+  expect player.press("2rxtdhl\r{down}{left}").contains("This rules out theory 2.")
+  again = player.press(each("{escape}\r", "{right}{left}", "{escape}!\r", "{escape}o{down}w"))
+  expect again.contains("Session #73") and not again.contains("rules out")
+}
+
+test "a rejection with a playtest names no theory" {
+  var player = Player.with_three_theories()
+  page = player.press("!\r")
+  expect page.contains("Session #01") and not page.contains("rules out")
 }
