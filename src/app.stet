@@ -39,16 +39,20 @@ pub data App {
   is_fresh: Bool = false,  // The session that's being read is new, and is open for the first time.
 }
 
-// The screen suits the case. In particular, the debrief is shown just when the case is closed.
+// The screen suits the case. In particular, the debrief is only shown when the case is closed, and
+// nothing else is shown then but the notebook.
 pub spec fn App.is_consistent(self) -> Bool {
-  (@screen is :debrief | :evidence) == (@hunt.status is not :open) and match @screen {
+  is_open = @hunt.status is :open
+  match @screen {
+    :board | :briefing | :asking(_) => is_open
     :scripting => @hunt.can_run_test()
-    :reading(index) => index < @hunt.sessions.size
+    :reading(index) => is_open and index < @hunt.sessions.size
     :rejected(index) =>
-      index < @hunt.sessions.size and disproves(@hunt.sessions[index], @filter.steps())
+      is_open and index < @hunt.sessions.size and disproves(@hunt.sessions[index], @filter.steps())
+    :notebook => true
     :ruled_out(theory, index) =>
       @notebook.get(theory.number) == theory.steps and theory.ruled_out_by(@hunt.sessions) == index
-    :board | :briefing | :notebook | :asking(_) | :debrief | :evidence => true
+    :debrief | :evidence => not is_open
   }
 }
 
@@ -94,6 +98,10 @@ pub fn App.load_theory(edit self, number: Number) {
 pub fn App.open_notebook(edit self) {
   @screen = :notebook
   @chosen = 0
+}
+
+pub fn App.close_notebook(edit self) {
+  @screen = if @hunt.status is :open { :board } else { :debrief }
 }
 
 pub fn App.chosen_theory(self) -> Theory? { @notebook.theories().get(@chosen) }

@@ -225,6 +225,15 @@ pub fn Case.revealed(self) -> Solution? {
   if @status is :open { none } else { @solution }
 }
 
+// Says whether this report would have been accepted, but only once the case is closed.
+pub fn Case.in_hindsight(self, report: [Step]) -> Bool? {
+  claim terminates
+  claim if @status is :open { result is none } else { result == @is_right(report) }
+
+  solution = try @revealed()
+  compare.find_disagreement(report, solution.steps) is none
+}
+
 // Each rejected report costs a star, but a solved case always keeps one.
 pub fn Case.stars(self) -> Size {
   claim (result == 0) == (@status is :abandoned)
@@ -240,5 +249,6 @@ pub proof fn an_open_case_gives_no_hint(one: Case, other: Case) {
   require one.status is :open and other.status is :open
   require one.sessions == other.sessions and one.rejections == other.rejections
   claim one.revealed() is none and one.stars() == other.stars()
+  claim every report: [Step] { one.in_hindsight(report) is none }
   claim one.test_runs_left == other.test_runs_left and one.can_run_test() == other.can_run_test()
 }

@@ -25,11 +25,13 @@ pub fn show(edit app: App) {
 
   widgets.key_bar([
     ("↑↓ Enter", "read"),
+    ("o", "notebook"),
     ("n", "next case ({app.next_level().name})"),
     ("q", "quit"),
   ])
 
   if ui.is_pressed(:enter) { app.screen = :evidence }
+  if ui.is_pressed(:char('o')) { app.open_notebook() }
   if ui.is_pressed(:char('n')) { app.next_case() }
   if ui.is_pressed(:char('q')) { ui.quit() }
 }

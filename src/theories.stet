@@ -17,24 +17,26 @@ pub fn show(edit app: App) {
     widgets.is_backspace returned true or ui.is_pressed(:delete) returned true
   }
 
+  // Once the case is closed, none can be loaded or discarded.
+  claim if old app.hunt.status is not :open {
+    app.filter == old app.filter and app.notebook == old app.notebook
+  }
+
   theories = app.notebook.theories()
   ui.panel("Notebook", height: :fill, () => {
     if theories.is_empty() { return explain_keeping() }
     app.chosen = ui.list("theories", theories.size, app.chosen, row => entry(app, theories[row]))
   })
 
-  widgets.key_bar([
-    ("↑↓", "choose"),
-    ("w", "why ruled out"),
-    ("Enter", "load"),
-    ("Bksp Del", "discard"),
-    ("Esc", "back"),
-  ])
+  is_open = app.hunt.status is :open
+  var keys: List<(Str, Str)> = [("↑↓", "choose"), ("w", "why ruled out")]
+  if is_open { keys.extend([("Enter", "load"), ("Bksp Del", "discard")]) }
+  widgets.key_bar(keys + [("Esc", "back")])
 
   if ui.is_pressed(:char('w')) { app.explain_chosen() }
-  if ui.is_pressed(:enter) { app.load_chosen() }
-  if widgets.is_backspace() or ui.is_pressed(:delete) { app.discard_chosen() }
-  if ui.is_pressed(:escape) { app.screen = :board }
+  if is_open and ui.is_pressed(:enter) { app.load_chosen() }
+  if is_open and (widgets.is_backspace() or ui.is_pressed(:delete)) { app.discard_chosen() }
+  if ui.is_pressed(:escape) { app.close_notebook() }
 }
 
 fn explain_keeping() {
@@ -50,14 +52,19 @@ fn explain_keeping() {
 fn entry(app: App, theory: Theory) {
   // What's said of a theory comes from its own steps, and from all the case's sessions.
   claim before pieces(steps) { steps == theory.steps }
-  claim before standing(tally, ruled_out_by) {
+  claim before standing(tally, ruled_out_by, is_right) {
     tally == browse.tally(app.hunt.sessions, theory.steps)
       and ruled_out_by == theory.ruled_out_by(app.hunt.sessions)
+      and if app.hunt.status is :open {
+        is_right is none
+      } else {
+        is_right == app.hunt.is_right(theory.steps)
+      }
   }
 
-  sessions = app.hunt.sessions
+  (sessions, is_right) = (app.hunt.sessions, app.hunt.in_hindsight(theory.steps))
   line([run(" {theory.number} ", widgets.bold)] + pieces(theory.steps))
-  line(standing(browse.tally(sessions, theory.steps), theory.ruled_out_by(sessions)))
+  line(standing(browse.tally(sessions, theory.steps), theory.ruled_out_by(sessions), is_right))
 }
 
 // These are narrower than the filter's chips, so that any eight fit on 80 columns.
@@ -74,15 +81,20 @@ fn pieces(steps: [Step]) -> List<Run> {
   runs
 }
 
-fn standing(tally: Tally, ruled_out_by: Size?) -> List<Run> {
+fn standing(tally: Tally, ruled_out_by: Size?, is_right: Bool?) -> List<Run> {
   (crashed, clean) = (tally.crashed, tally.clean)
   [
     run("{crashed.matching} of {crashed.total} crashed".pad_start(19)),
     run("{clean.matching} of {clean.total} clean".pad_start(17) + "   "),
     if ruled_out_by is some(index) {
-      run("ruled out by {widgets.session_name(index)}", muted)
+      run("ruled out by {widgets.session_name(index)}".pad_end(19), muted)
     } else {
-      run("fits", widgets.notice)
+      run("fits".pad_end(19), widgets.notice)
+    },
+    match is_right {
+      some(true) => run("right", widgets.clean_style)
+      some(false) => run("wrong", widgets.crash_style)
+      none => run("")
     },
   ]
 }

@@ -103,3 +103,32 @@ test "nine theories of the eight widest pieces fit, with the keys in view" {
   )
   expect screen.contains("Enter load") and screen.contains("Esc back")
 }
+
+test "a closed case's notebook calls each theory right or wrong, even one that fits" {
+  var player = Player.with_three_theories()
+  expect player.press(each("n\r", "1!\r")).contains("o notebook")
+  rows = rows_of(player.press("o"))
+  expect rows[1].ends_with("fits right") and rows[3].ends_with("fits wrong")
+  expect rows[5].ends_with("ruled out by #01 wrong")
+}
+
+test "a theory is right however it's spelled" {
+  var player = Player.new(:senior, 8131)
+  expect rows_of(player.press("tTJhGLlkn\ro"))[1].ends_with("fits right")
+}
+
+test "a closed case's theories can be read, but not loaded or discarded" {
+  var player = Player.with_three_theories()
+  debrief = player.frame_after("n\r{down}").runs()
+  list = player.press("o")
+  expect not list.contains("load") and not list.contains("discard")
+  expect player.press(each("\r", delete, backspace, "\x08", "1", "k")) == list
+  expect player.press("{down}{down}w").contains("Session #01") and player.press(escape) == list
+  expect player.frame_after(escape).runs() == debrief
+  expect player.app.filter.steps() == sequence_of("tJh")
+}
+
+test "the next case starts with an empty notebook" {
+  var player = Player.with_three_theories()
+  expect player.press(each("n\r", "1!\r") + "no").contains("The notebook is empty")
+}

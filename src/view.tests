@@ -182,6 +182,12 @@ const every_key = [
   "\x1b[A",
   "\x1b[3~",
   "\x1b[F",
+  "k",
+  "o",
+  "w",
+  "1",
+  "2",
+  "gkow",
 ]
 
 test "no keys at any size crash the game, change a session or reveal an open case" (
@@ -194,7 +200,12 @@ test "no keys at any size crash the game, change a session or reveal an open cas
     before = copy player.app
     _ = player.press(every_key[choice % every_key.size])
     hunt = player.app.hunt
-    expect (player.app.screen is :debrief | :evidence) == (hunt.status is not :open)
+
+    // The notebook is the one place that both an open case and a closed one have.
+    if player.app.screen is not :notebook | :ruled_out(_, _) {
+      expect (player.app.screen is :debrief | :evidence) == (hunt.status is not :open)
+    }
+
     if player.app.number == before.number {
       expect hunt.sessions.first_items(before.hunt.sessions.size) == before.hunt.sessions
     }
@@ -211,6 +222,7 @@ test "keys that arrive together do what they do one at a time" (choices: List<u8
   _ = hasty.press(keys.join(""))
   expect hasty.app.filter == steady.app.filter and hasty.app.screen == steady.app.screen
   expect hasty.app.hunt.sessions == steady.app.hunt.sessions
+  expect hasty.app.notebook == steady.app.notebook and hasty.app.keeping == steady.app.keeping
 }
 
 // Each flaw in the debrief's words, with a sequence that has all the other parts. It's written
@@ -315,6 +327,8 @@ const screens: List<(Str, List<Str>)> = [
   ("", ["Enter read", "q quit"]),
   ("?", ["Enter get to work"]),
   ("r", ["Enter run it", "Esc cancel"]),
+  ("ko", ["Enter load", "Esc back"]),
+  ("kow", ["Theory 1 is ruled out", "Esc back"]),
   ("r\r", ["Session #73", "Esc back"]),
   ("!", ["costs a star", "Enter yes", "Esc not yet"]),
   ("!\r", ["Report rejected", "Esc back to work"]),
@@ -366,7 +380,9 @@ const spellings: List<(Str, Str)> = [
 test "a key does the same on every screen, however the terminal sends it" {
   (usual, other) = each(spellings)
   var one = Player.new()
-  _ = one.press("{down}mhg{left}" + each("", "\r", "r{left}", "!", "?", "n\r{down}"))
+  _ = one.press(
+    "{down}mhg{left}" + each("", "\r", "r{left}", "!", "?", "n\r{down}", "kdkdko{down}")
+  )
   var twin = copy one
   expect one.frame_after(usual).runs() == twin.frame_after(other).runs()
 }
