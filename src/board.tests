@@ -1,11 +1,14 @@
 // Plays generated moves, and compares what's drawn after each with a plain model of the game.
 import ./action { Action }
-import ./helpers { keys_of, model_contains, played, sequence_of }
+import ./compare
+import ./draft { Draft }
+import ./helpers { keys_of, model_contains, played, sequence_of, tokens_of }
 import ./mystery { Level }
-import ./playing { Player, backspace, escape, left, marks_on, right }
+import ./playing { Player, backspace, down, escape, left, marks_on, right, rows_of }
 
 // A Letter picks one of the case's own actions, so that filters often match some sessions.
 type Letter = u8
+type Digit = Int where 0 <= it <= 9
 
 type Move =
   | step(Letter)
@@ -19,6 +22,10 @@ type Move =
   | read_first
   | run_test(List<Letter>)
   | report
+  | keep
+  | keep_suspect(u8)  // Types the bug or one of its rivals, and keeps that.
+  | load(Digit)
+  | discard(u8)
 
 type Model {
   hidden: List<Step>,
@@ -28,11 +35,15 @@ type Model {
   list: Size = 0,
   runs_left: Size = 4,
   stars: Size = 3,
+  suspects: List<List<Step>>,
+  theories: Map<Int, List<Step>> = Map(),
 }
 
 fn Model.of(player: Player) -> Model {
+  solution = player.solution()
   Model {
-    hidden: player.solution().steps,
+    hidden: solution.steps,
+    suspects: [solution.steps] + solution.coincidences.map(each => each.rival(solution.steps)),
     sessions: player.app.hunt.sessions.map(each => each.actions),
   }
 }
@@ -80,17 +91,49 @@ fn Model.lists(self) -> List<List<Int>> {
   [matching, left_out, all.filter(index => matching.has(index) != crashes.has(index)), crashes]
 }
 
+fn Model.numbers(self) -> List<Int> { @theories.keys().sorted() }
+
+fn Model.ruled_out_by(self, number: Int) -> Size? {
+  @sessions.find_where(
+    actions => model_contains(actions, @theories[number]) != model_contains(actions, @hidden)
+  )
+}
+
+fn Model.fitting(self) -> List<Int> { @numbers().filter(number => @ruled_out_by(number) is none) }
+
+// A theory's two rows in the notebook.
+fn Model.entry(self, number: Int) -> List<Text> {
+  steps = @theories[number]
+  pieces = steps.flat_map(step => step.without.map(ban => "no {ban.name}") + ["{step.action.name}"])
+  counts = [true, false].map(crashed => {
+    group = @sessions.filter(actions => model_contains(actions, @hidden) == crashed)
+    "{group.count(actions => model_contains(actions, steps))} of {group.size}"
+  })
+
+  standing: Text = if @ruled_out_by(number) is some(index) {
+    "ruled out by #{(index + 1).zero_pad(2)}"
+  } else {
+    "fits"
+  }
+
+  ["{number} {pieces.join(", ")}", "{counts[0]} crashed {counts[1]} clean {standing}"]
+}
+
 fn Model.row(self, index: Size) -> Text {
   keys = @sessions[index].map(action => "{action.key}").join(" ")
-  "#{(index + 1).zero_pad(2)} {if @crashed(index) { "CRASH" } else { "clean" }} {keys}"
+  "#{(index + 1).zero_pad(2)} {outcome(@crashed(index))} {keys}"
+}
+
+fn outcome(crashed: Bool) -> Str {
+  if crashed { "CRASH" } else { "clean" }
 }
 
 // The words of a row of the list, without its author.
 fn row_words(text: Str) -> Text {
   words = text.words().map(word => Text(word))
-  outcome =
+  start =
     words.find_where(word => word == "CRASH" or word == "clean") else panic("no outcome in {text}")
-  ([words[0]] + words[outcome..]).join(" ")
+  ([words[0]] + words[start..]).join(" ")
 }
 
 fn bar(title: Str, matching: Int, total: Int) -> Text {
@@ -163,6 +206,66 @@ fn expect_page(page: Str, edit model: Model) -> Size {
   index
 }
 
+// Reads the whole notebook, with the session that rules out each theory.
+fn expect_notebook(edit player: Player, model: Model) {
+  if model.theories.is_empty() { return }
+  expect rows_of(player.press("o")) == model.numbers().flat_map(number => model.entry(number))
+  for number in model.numbers() {
+    if model.ruled_out_by(number) is some(index) {
+      page = player.press("w")
+      expect page.contains("Session #{(index + 1).zero_pad(2)}")
+      expect_marks(page, model.sessions[index], model.theories[number])
+      _ = player.press(escape)
+    }
+
+    _ = player.press(down)
+  }
+
+  _ = player.press(escape)
+}
+
+fn expect_predictions(lab: Str, model: Model, script: [Action]) {
+  outcomes = model.fitting().map(number => model_contains(script, model.theories[number]))
+  expect lab.count("Theory ") == outcomes.size
+  for at, number in model.fitting() {
+    expect lab.contains(
+      "Theory {number} {outcome(outcomes[at])} {keys_of(model.theories[number])} "
+    )
+  }
+
+  expect lab.contains("Filter   {outcome(model_contains(script, model.filter()))}")
+    == not model.filter().is_empty()
+  expect lab.contains("can't tell them apart")
+    == (outcomes.size >= 2 and Set.of(outcomes).size == 1)
+}
+
+// The page names the theories that fitted before it was opened, and no longer do.
+fn expect_news(page: Str, model: Model, fitted: [Int]) {
+  news = rows_of(page).first_where(row => row.starts_with("This rules out")) else ""
+  named = news.char_list().filter_map(char => char.to_digit(10).map(digit => Int(digit)))
+  expect named == fitted.filter(number => not model.fitting().has(number))
+}
+
+fn keep(edit player: Player, edit model: Model) {
+  (filter, board) = (Draft.new(tokens_of(model.filter())).steps(), player.press("k"))
+  twin = model.numbers()
+    .first_where(number => compare.find_disagreement(model.theories[number], filter) is none)
+  if filter.is_empty() {
+    expect board.contains("has no step")
+  } else if twin is some(number) {
+    expect board.contains("could tell this from theory {number}.")
+  } else if [1, 2, 3, 4, 5, 6, 7, 8, 9].first_where(number => not model.theories.has(number))
+      is some(free) {
+    expect board.contains("Kept as theory {free}.")
+    model.theories[free] = filter
+  } else {
+    expect board.contains("is full")
+  }
+
+  // Any key brings the advice back.
+  _ = player.press("z")
+}
+
 // A test run is selected, on the next list that has it.
 fn Model.turn_to(edit self, index: Size) {
   while not @lists()[@list].has(index) { @list = (@list + 1) % 4 }
@@ -174,11 +277,13 @@ fn run_test(edit player: Player, edit model: Model, extra: Str) {
   if model.runs_left == 0 { return }
 
   // The capital is there to be ignored.
-  page = player.press("S{extra}\r")
+  expect_predictions(player.press("S{extra}"), model, script)
+  (page, fitted) = (player.press("\r"), model.fitting())
   if not script.is_empty() {
     model.sessions.push(script)
     model.runs_left -= 1
     expect expect_page(page, edit model) == model.sessions.size - 1
+    expect_news(page, model, fitted)
     model.turn_to(model.sessions.size - 1)
   }
 
@@ -194,7 +299,7 @@ fn report(edit player: Player, edit model: Model) -> Bool {
   for at, step in filter { expect dialog.contains(" {at + 1}. {step.action.phrase}") }
   expect dialog.count("don't ") == filter.sum(step => Set.of(step.without).size)
 
-  overlooked = model.lists()[2]
+  (overlooked, fitted) = (model.lists()[2], model.fitting())
   page = player.press("\r")
   if page.contains("Report accepted") {
     expect overlooked.is_empty()
@@ -205,6 +310,7 @@ fn report(edit player: Player, edit model: Model) -> Bool {
   expected = overlooked.last() else model.sessions.size
   index = expect_page(page, edit model)
   expect index == expected and model.crashed(index) != model.is_match(index)
+  expect_news(page, model, fitted)
   (model.list, model.stars) = (2, max(model.stars - 1, 1))
   _ = player.press(escape)
   false
@@ -221,7 +327,9 @@ fn play(edit player: Player, edit model: Model, moves: [Move]) {
       :delete => "\x1b[3~"
       :clear => "x"
       :next_list => "\t"
-      :read_first | :run_test(_) | :report => ""
+      :load(digit) => "{digit}"
+      :keep_suspect(choice) => "x" + keys_of(model.suspects[choice % model.suspects.size])
+      :read_first | :run_test(_) | :report | :keep | :discard(_) => ""
     }
 
     _ = player.press(keys)
@@ -245,9 +353,23 @@ fn play(edit player: Player, edit model: Model, moves: [Move]) {
         letters.first_items(6).map(letter => "{model.key(letter)}").join(""),
       )
       :report => if report(edit player, edit model) { return }
+      :keep => keep(edit player, edit model)
+      :keep_suspect(_) => {
+        (model.before, model.after) = (Text(keys[1..]), "")
+        keep(edit player, edit model)
+      }
+      :load(digit) => if model.theories.get(digit) is some(steps) {
+        (model.before, model.after) = (keys_of(steps), "")
+      }
+      :discard(choice) => if not model.theories.is_empty() {
+        row = choice % model.theories.size
+        _ = player.press("o{down.repeat(row)}{backspace}{escape}")
+        _ = model.theories.swap_remove(model.numbers()[row])
+      }
     }
 
     expect_board(edit player, model)
+    expect_notebook(edit player, model)
   }
 }
 
@@ -281,4 +403,22 @@ test "a coincidence fits the board, until its rebuttal joins the counts" {
   expect player.press(model.before).contains("fits every session")
   play(edit player, edit model, [:report, :report])
   expect model.sessions.size == 73 and model.lists()[2] == [72]
+}
+
+// Generated moves seldom fill the notebook, or rule out a theory that fitted.
+test "the notebook agrees with the model through a whole case" {
+  var player = Player.new(each(Level.tester, :senior, :lead, :legend), 1, roomy)
+  var model = Model.of(player)
+  play(edit player, edit model, [
+    :keep_suspect(0),
+    :keep_suspect(2),
+    :keep_suspect(1),
+    :run_test([]),
+  ])
+  play(edit player, edit model, [:load(2), :report, :run_test([0, 1, 2]), :clear])
+  for letter in 0..9 { play(edit player, edit model, [:step(u8(letter)), :keep]) }
+  expect model.theories.size == 9 and not model.fitting().has(2)
+
+  play(edit player, edit model, [:discard(4), :discard(1), :load(2), :keep, :load(1), :report])
+  expect player.app.hunt.status is :solved
 }

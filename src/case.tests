@@ -140,6 +140,7 @@ fn press_in_both(edit player: Player, decoy: Case, keys: Str) {
   (real, other) = (player.app.hunt, twin.app.hunt)
   if real.status is :open and other.status is :open and real.sessions == other.sessions {
     expect frame.runs() == twin_frame.runs()
+    expect player.app.notebook == twin.app.notebook
     expect player.app.script == twin.app.script and player.app.shelf == twin.app.shelf
   }
 }
@@ -160,6 +161,11 @@ test "no screen of an open case depends on its secrets, however close the filter
       press_in_both(edit player, decoy, key)
     }
 
+    // The notebook, and the session that rules out its newest theory.
+    for key in ["k", "k", "o", down.repeat(3), "w", escape, escape] {
+      press_in_both(edit player, decoy, key)
+    }
+
     for key in ["?", "!", "n", "q", "r"] {
       press_in_both(edit player, decoy, key)
       press_in_both(edit player, decoy, escape)
@@ -175,6 +181,7 @@ test "no screen of an open case depends on its secrets, however close the filter
   hunt = player.app.hunt
   expect hunt.status is :open and hunt.rejections == 1 + level.coincidences
   expect hunt.test_runs_left == 2 - level.coincidences
+  expect player.app.notebook.theories().size == 2 + level.coincidences
 }
 
 const other_keys = [
@@ -187,6 +194,12 @@ const other_keys = [
   "x",
   "?",
   "n",
+  "k",
+  "k",
+  "o",
+  "w",
+  "1",
+  "2",
   down,
   left,
   right,
