@@ -3,6 +3,7 @@
 import ./action { Action }
 import ./case { Session, disproves }
 import ./compare { are_equivalent }
+import ./implication
 import ./sequence { Step, contains, matches }
 
 pub const capacity = 9
@@ -114,7 +115,7 @@ pub fn Notebook.keep(edit self, steps: [Step]) -> Keeping {
 
   if steps.is_empty() { return :no_step }
   for theory in @theories() {
-    if compare.find_disagreement(theory.steps, steps) is none { return :same_as(theory.number) }
+    if implication.mean_the_same(theory.steps, steps) { return :same_as(theory.number) }
   }
 
   free = @slots.find_where(slot => slot is none) else return :full

@@ -1,5 +1,6 @@
 // Types into the built program, PROGRAM, on a terminal of its own, and checks what it draws.
-// It plays a random case, with a filter, a test run and a report far longer than any real one.
+// It plays a random case, with a filter, a notebook, a test run and a report far longer than any
+// real ones.
 import exec
 import net
 import settings
@@ -41,11 +42,29 @@ fn main() {
     wait_for(terminal, edit screen, "misses 24 crashes")
   }
 
-  terminal.add("r\r".bytes)
+  // Each theory is a step longer than the last, and the tenth is the ninth with a needless ban.
+  for _ in 0..9 {
+    terminal.add("bk?".bytes)
+    wait_for(terminal, edit screen, "Briefing")
+    terminal.add("\r".bytes)
+    wait_for(terminal, edit screen, "misses 24 crashes")
+  }
+
+  terminal.add("\x7fBbk".bytes)
+  wait_for(terminal, edit screen, "could tell this from theory 9")
+  terminal.add("o".bytes)
+  wait_for(terminal, edit screen, "9 horse, no save, map")
+  terminal.add("w".bytes)
+  wait_for(terminal, edit screen, "Theory 1 is ruled out")
+  terminal.add("\r\r9r\r".bytes)
   wait_for(terminal, edit screen, "Session #73")
   terminal.add("\r!\r".bytes)
   wait_for(terminal, edit screen, "Report rejected")
   terminal.add("\rn\r".bytes)
+  wait_for(terminal, edit screen, "Why each part matters")
+  terminal.add("o".bytes)
+  wait_for(terminal, edit screen, "wrong")
+  terminal.add("\x1b".bytes)
   wait_for(terminal, edit screen, "Why each part matters")
   terminal.add("q".bytes)
 
