@@ -13,6 +13,8 @@ pub fn furthest_attempt(steps: [Step], actions: [Action]) -> Attempt {
   if locate(steps, actions) is some(places) { return Attempt { places } }
   done = longest_opening(steps, actions)
   (opening, next) = (steps[..done], steps[done])
+  proof no_attempt_is_longer(done, steps, actions)
+  proof following_is_containing(done, steps, actions)
 
   // The latest attempt may come too late for the next step, so look for the two together.
   followed = locate(opening + [Step { action: next.action }], actions) else return Attempt {
@@ -73,4 +75,36 @@ fn longest_opening(steps: [Step], actions: [Action]) -> Size {
   }
 
   found
+}
+
+proof fn no_attempt_is_longer(done: Size, steps: [Step], actions: [Action]) {
+  require done < steps.size and not contains(actions, steps[..done + 1])
+  claim every places: [Int] {
+    if are_steps_at(places, actions, steps) { places.size <= done }
+  }
+
+  prove every places: [Int] {
+    if are_steps_at(places, actions, steps) and places.size > done {
+      are_steps_at(places[..done + 1], actions, steps[..done + 1])
+    }
+  }
+}
+
+// If the next step's action follows an attempt, the session has the two, less that step's bans.
+proof fn following_is_containing(done: Size, steps: [Step], actions: [Action]) {
+  require done < steps.size
+
+  spec unbanned = steps[..done] + [Step { action: steps[done].action }]
+  claim contains(actions, unbanned) or never_follows(done, steps, actions)
+
+  prove every places: [Int] {
+    every at in 0..actions.size {
+      if places.size == done
+          and are_steps_at(places, actions, steps)
+          and (done == 0 or places[done - 1] < at)
+          and actions[at] == steps[done].action {
+        are_steps_at(places + [at], actions, unbanned)
+      }
+    }
+  }
 }

@@ -22,8 +22,32 @@ pub fn Draft.spelling(steps: [Step]) -> Draft {
   claim result.cursor == result.tokens.size
 
   var tokens = List<Token>()
-  for step in steps {
-    tokens += step.without.map(banned => Token.ban(banned))
+  for done, step in steps {
+    invariant typed_actions(tokens) == steps[..done].map(each => each.action)
+    invariant every k: Int {
+      every action: Action {
+        has_ban(tokens, k, action) == (0 <= k < done and steps[k].without.has(action))
+      }
+    }
+
+    for at, banned in step.without {
+      invariant typed_actions(tokens) == steps[..done].map(each => each.action)
+      invariant every k: Int {
+        every action: Action {
+          has_ban(tokens, k, action)
+            == if 0 <= k < done {
+              steps[k].without.has(action)
+            } else {
+              k == done and step.without[..at].has(action)
+            }
+        }
+      }
+
+      proof adding_a_token(tokens, :ban(banned))
+      tokens.push(:ban(banned))
+    }
+
+    proof adding_a_token(tokens, :step(step.action))
     tokens.push(:step(step.action))
   }
 
@@ -104,6 +128,18 @@ spec fn has_ban(tokens: [Token], steps_before: Int, action: Action) -> Bool {
   any at in 0..tokens.size {
     tokens[at] == :ban(action) and step_count(tokens[..at]) == steps_before
   }
+}
+
+proof fn adding_a_token(tokens: [Token], token: Token) {
+  claim every k: Int {
+    every action: Action {
+      has_ban(tokens + [token], k, action)
+        == (has_ban(tokens, k, action) or (token == :ban(action) and k == step_count(tokens)))
+    }
+  }
+
+  prove every at in 0..=tokens.size { (tokens + [token])[..at] == tokens[..at] }
+  prove (tokens + [token])[tokens.size] == token
 }
 
 pub fn Draft.steps(self) -> List<Step> {

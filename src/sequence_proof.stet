@@ -21,7 +21,7 @@ pub spec fn has_reached(done: Int, steps: [Step], actions: [Action]) -> Bool {
     or (has_reached(done, steps, before) and not spoils(last, steps, done))
 }
 
-spec fn spoils(action: Action, steps: [Step], done: Int) -> Bool {
+pub spec fn spoils(action: Action, steps: [Step], done: Int) -> Bool {
   0 < done < steps.size and steps[done].without.has(action)
 }
 

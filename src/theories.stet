@@ -9,6 +9,8 @@ import ./sequence { Step }
 import ./widgets { line, muted, run }
 
 pub fn show(edit app: App) {
+  claim if old app.screen is :notebook { app.is_consistent() }
+
   // Nothing here costs a star or a test run.
   claim identical(app.hunt, old app.hunt)
 
@@ -33,9 +35,9 @@ pub fn show(edit app: App) {
   if is_open { keys.extend([("Enter", "load"), ("Bksp Del", "discard")]) }
   widgets.key_bar(keys + [("Esc", "back")])
 
-  if ui.is_pressed(:char('w')) { app.explain_chosen() }
   if is_open and ui.is_pressed(:enter) { app.load_chosen() }
   if is_open and (widgets.is_backspace() or ui.is_pressed(:delete)) { app.discard_chosen() }
+  if ui.is_pressed(:char('w')) { app.explain_chosen() }
   if ui.is_pressed(:escape) { app.close_notebook() }
 }
 

@@ -9,6 +9,7 @@ import ./dialogs
 import ./help
 import ./lab
 import ./mystery { Level }
+import ./notebook { Number }
 import ./reader
 import ./theories
 import ./widgets { muted, notice, run }
@@ -22,6 +23,20 @@ pub fn show(edit app: App) {
 
   // No key swaps an open case for another, moves its bug or changes one of its sessions.
   claim if old app.hunt.status is :open { app.hunt.continues(old app.hunt) }
+
+  // A theory keeps its steps and its number until it's discarded, or the next case starts.
+  claim every number: Number {
+    if (old app).notebook.get(number) is some(steps) {
+      app.notebook.get(number) == steps or App.discard_chosen called or App.next_case called
+    }
+  }
+
+  claim if old app.screen is not :notebook { App.discard_chosen never called }
+
+  // The board, where theories are kept and loaded, and the notebook cost no star or test run.
+  claim if old app.screen is :board | :notebook | :ruled_out(_, _) {
+    identical(app.hunt, old app.hunt)
+  }
 
   // No screen peeks at the answer, by inventing the case again or by trying things on a copy.
   claim if old app.hunt.status is :open {

@@ -1,0 +1,167 @@
+// Why the few dodges that are kept can stand for every session.
+part of implication
+
+// The dodge's session has `done` steps of the first sequence, and its progress is accurate.
+spec fn is_real(dodge: Dodge, done: Int, first: [Step], second: [Step]) -> Bool {
+  has_reached(done, first, dodge.actions) and is_progress(dodge.progress, second, dodge.actions)
+}
+
+// For each attempt in one session, the other has one as long, or a longer one that can't be
+// spoiled.
+spec fn is_behind(one: [Action], other: [Action], steps: [Step]) -> Bool {
+  every done in 0..=steps.size {
+    if has_reached(done, steps, one) {
+      has_reached(done, steps, other) or is_safely_past(done, steps, other)
+    }
+  }
+}
+
+spec fn is_safely_past(done: Int, steps: [Step], actions: [Action]) -> Bool {
+  any later in 0..=steps.size {
+    later > done
+      and has_reached(later, steps, actions)
+      and (later == steps.size or steps[later].without.is_empty())
+  }
+}
+
+spec fn covers(dodges: [Dodge], actions: [Action], second: [Step]) -> Bool {
+  any dodge in dodges { is_behind(dodge.actions, actions, second) }
+}
+
+spec fn covers_all(dodges: [Dodge], done: Int, first: [Step], second: [Step]) -> Bool {
+  every actions: [Action] {
+    if has_reached(done, first, actions) { covers(dodges, actions, second) }
+  }
+}
+
+// Whatever a kept dodge may do next is covered, by those or by one that's pending.
+spec fn is_closed(
+  kept: [Dodge],
+  pending: [Dodge],
+  done: Int,
+  first: [Step],
+  second: [Step],
+) -> Bool {
+  every dodge in kept {
+    every action: Action {
+      spoils(action, first, done)
+        or covers(kept, dodge.actions + [action], second)
+        or covers(pending, dodge.actions + [action], second)
+    }
+  }
+}
+
+proof fn behind_stays_behind(one: [Action], other: [Action], action: Action, steps: [Step]) {
+  require is_behind(one, other, steps)
+  claim is_behind(one + [action], other + [action], steps)
+
+  prove (one + [action])[..one.size] == one and (other + [action])[..other.size] == other
+  prove every done in 0..=steps.size {
+    if is_safely_past(done, steps, other) {
+      is_safely_past(done, steps, other + [action])
+        and (has_reached(done + 1, steps, other + [action])
+          or is_safely_past(done + 1, steps, other + [action]))
+    }
+  }
+}
+
+proof fn covering_passes_on(dodges: [Dodge], one: [Action], other: [Action], steps: [Step]) {
+  require covers(dodges, one, steps) and is_behind(one, other, steps)
+  claim covers(dodges, other, steps)
+}
+
+// If the dodges cover what each of the `earlier` ones becomes after an action, they cover what any
+// session that those covered becomes.
+proof fn covering_goes_on(
+  earlier: [Dodge],
+  dodges: [Dodge],
+  actions: [Action],
+  action: Action,
+  second: [Step],
+) {
+  require covers(earlier, actions, second)
+  require every dodge in earlier { covers(dodges, dodge.actions + [action], second) }
+  claim covers(dodges, actions + [action], second)
+
+  prove every dodge in earlier {
+    if is_behind(dodge.actions, actions, second) { covers(dodges, actions + [action], second) }
+  } by {
+    behind_stays_behind(dodge.actions, actions, action, second)
+    covering_passes_on(dodges, dodge.actions + [action], actions + [action], second)
+  }
+}
+
+proof fn the_start_is_covered(start: Dodge, dodges: [Dodge], first: [Step], second: [Step]) {
+  require start.actions.is_empty() and covers(dodges, start.actions, second)
+  claim covers_all(dodges, 0, first, second)
+
+  prove every actions: [Action] { covers(dodges, actions, second) } by {
+    covering_passes_on(dodges, start.actions, actions, second)
+  }
+}
+
+proof fn the_next_step_is_covered(
+  earlier: [Dodge],
+  arrivals: [Dodge],
+  dodges: [Dodge],
+  done: Size,
+  first: [Step],
+  second: [Step],
+) {
+  require done < first.size and covers_all(earlier, done, first, second)
+  require arrivals.size == earlier.size and every at in 0..earlier.size {
+    arrivals[at].actions == earlier[at].actions + [first[done].action]
+  }
+
+  require every dodge in arrivals { covers(dodges, dodge.actions, second) }
+  require is_closed(dodges, dodges, done + 1, first, second)
+  claim covers_all(dodges, done + 1, first, second)
+
+  prove every actions: [Action] {
+    if has_reached(done + 1, first, actions) { covers(dodges, actions, second) }
+  } by {
+    a_session_is_covered(actions, earlier, dodges, done, first, second)
+  }
+}
+
+proof fn a_session_is_covered(
+  actions: [Action],
+  earlier: [Dodge],
+  dodges: [Dodge],
+  done: Size,
+  first: [Step],
+  second: [Step],
+) {
+  require done < first.size and covers_all(earlier, done, first, second)
+  require every dodge in earlier { covers(dodges, dodge.actions + [first[done].action], second) }
+  require is_closed(dodges, dodges, done + 1, first, second)
+  require has_reached(done + 1, first, actions)
+  claim covers(dodges, actions, second)
+
+  if actions.last() is some(last) {
+    before = actions[..actions.size - 1]
+    prove before + [last] == actions
+    if has_reached(done, first, before) and first[done].action == last {
+      covering_goes_on(earlier, dodges, before, last, second)
+    } else {
+      a_session_is_covered(before, earlier, dodges, done, first, second)
+      covering_goes_on(dodges, dodges, before, last, second)
+    }
+  }
+}
+
+proof fn the_last_dodges_decide(dodges: [Dodge], first: [Step], second: [Step]) {
+  require every dodge in dodges { is_real(dodge, first.size, first, second) }
+  require covers_all(dodges, first.size, first, second)
+  claim (every dodge in dodges { dodge.progress[second.size] }) == every actions: [Action] {
+    if contains(actions, first) { contains(actions, second) }
+  }
+
+  prove every actions: [Action] {
+    has_reached(first.size, first, actions) == contains(actions, first)
+      and has_reached(second.size, second, actions) == contains(actions, second)
+  } by {
+    sequence.finishing_is_containing(first, actions)
+    sequence.finishing_is_containing(second, actions)
+  }
+}
