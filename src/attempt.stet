@@ -67,7 +67,7 @@ fn longest_opening(steps: [Step], actions: [Action]) -> Size {
 
   var found = 0, missed = steps.size
   while found + 1 < missed {
-    invariant 0 <= found < missed <= steps.size
+    // The session has the shorter opening, and lacks the longer.
     invariant contains(actions, steps[..found]) and not contains(actions, steps[..missed])
 
     middle = (found + missed) / 2

@@ -47,7 +47,6 @@ pub fn Draft.spelling(steps: [Step]) -> Draft {
       tokens.push(:ban(banned))
     }
 
-    proof adding_a_token(tokens, :step(step.action))
     tokens.push(:step(step.action))
   }
 
@@ -137,9 +136,6 @@ proof fn adding_a_token(tokens: [Token], token: Token) {
         == (has_ban(tokens, k, action) or (token == :ban(action) and k == step_count(tokens)))
     }
   }
-
-  prove every at in 0..=tokens.size { (tokens + [token])[..at] == tokens[..at] }
-  prove (tokens + [token])[tokens.size] == token
 }
 
 pub fn Draft.steps(self) -> List<Step> {

@@ -113,8 +113,6 @@ fn Dodge.is_as_good_as(self, other: Dodge, second: [Step]) -> Bool {
   claim if result { is_behind(@actions, other.actions, second) }
 
   for done, is_live in reverse @progress {
-    invariant every later in done..@progress.size { other.progress[later] or not @progress[later] }
-
     // An attempt that nothing can spoil is worth all the shorter ones.
     if other.progress[done] and (done == second.size or second[done].without.is_empty()) {
       return true

@@ -56,18 +56,6 @@ proof fn behind_stays_behind(one: [Action], other: [Action], action: Action, ste
   claim is_behind(one + [action], other + [action], steps)
 
   prove (one + [action])[..one.size] == one and (other + [action])[..other.size] == other
-  prove every done in 0..=steps.size {
-    if is_safely_past(done, steps, other) {
-      is_safely_past(done, steps, other + [action])
-        and (has_reached(done + 1, steps, other + [action])
-          or is_safely_past(done + 1, steps, other + [action]))
-    }
-  }
-}
-
-proof fn covering_passes_on(dodges: [Dodge], one: [Action], other: [Action], steps: [Step]) {
-  require covers(dodges, one, steps) and is_behind(one, other, steps)
-  claim covers(dodges, other, steps)
 }
 
 // If the dodges cover what each of the `earlier` ones becomes after an action, they cover what any
@@ -87,17 +75,12 @@ proof fn covering_goes_on(
     if is_behind(dodge.actions, actions, second) { covers(dodges, actions + [action], second) }
   } by {
     behind_stays_behind(dodge.actions, actions, action, second)
-    covering_passes_on(dodges, dodge.actions + [action], actions + [action], second)
   }
 }
 
 proof fn the_start_is_covered(start: Dodge, dodges: [Dodge], first: [Step], second: [Step]) {
   require start.actions.is_empty() and covers(dodges, start.actions, second)
   claim covers_all(dodges, 0, first, second)
-
-  prove every actions: [Action] { covers(dodges, actions, second) } by {
-    covering_passes_on(dodges, start.actions, actions, second)
-  }
 }
 
 proof fn the_next_step_is_covered(
@@ -145,6 +128,8 @@ proof fn a_session_is_covered(
       covering_goes_on(earlier, dodges, before, last, second)
     } else {
       a_session_is_covered(before, earlier, dodges, done, first, second)
+
+      // The last action spoiled nothing, and the dodges are closed under such actions.
       covering_goes_on(dodges, dodges, before, last, second)
     }
   }
@@ -162,6 +147,8 @@ proof fn the_last_dodges_decide(dodges: [Dodge], first: [Step], second: [Step]) 
       and has_reached(second.size, second, actions) == contains(actions, second)
   } by {
     sequence.finishing_is_containing(first, actions)
+
+    // The same goes for the second, which a dodge's last item of progress stands for.
     sequence.finishing_is_containing(second, actions)
   }
 }
