@@ -11,10 +11,12 @@ import ./widgets { line, muted, run }
 
 pub fn show(edit app: App) {
   // The answer to `k` lasts until the next key, which still does its usual job.
-  ui.intercept_keys(_ => {
-    app.keeping = none
-    false
-  })
+  if app.keeping is not none {
+    ui.intercept_keys(_ => {
+      app.keeping = none
+      false
+    })
+  }
 
   filter_panel(app)
   ui.row(height: :fill, () => {
