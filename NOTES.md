@@ -31,7 +31,7 @@ None.
 - A theory is the filter, less any ban in parentheses or repeated between the same two steps, under the lowest free number from 1 to 9. Keeping one is refused, for the first reason that applies, if the filter has no step, if no possible session could tell it from a kept theory, or if nine are kept. The answer shows until the next key.
 - Loading a theory replaces the filter, with the cursor at the end. A free number does nothing.
 - The notebook opens on its first theory. A theory is ruled out by the lowest-numbered session that has its steps and ran clean, or lacks them and crashed, and test runs and rebuttals count. Discarding one doesn't ask first.
-- The lab shows what the filter, if it has a step, and each theory that still fits predict for the script. If two or more theories fit and they all agree, it warns, whatever the filter predicts, and still allows the run.
+- The lab shows what the filter, if it has a step, and each theory that still fits predict for the script. If two or more theories fit and they all agree, it warns, whatever the filter predicts, and still allows the run. It spells each one as it's typed, as in `tJhGl`.
 - The page of a test run or a fresh rebuttal names the theories that fitted until then and no longer do, but only when it first opens.
 - In a closed case, the notebook also calls each theory right or wrong, as its report would have been, and none can be loaded or discarded. The next case starts with an empty one.
 - Nine theories fit on 80 by 24, in the notebook and the lab. One of over eight pieces may be cut short on screen.

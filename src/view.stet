@@ -17,9 +17,12 @@ import ./widgets { muted, notice, run }
 pub fn show(edit app: App) {
   claim if (old app).is_consistent() { app.is_consistent() }
 
-  // A closed case gets its debrief, and a rejection or a test run gets the page of its own session.
+  // A closed case gets its debrief, and a rejection, a test run or a theory that's ruled out gets
+  // the page of its own session.
   claim if old app.screen is :debrief { debrief.show called }
-  claim if old app.screen is :reading(index) | :rejected(index) { reader.page(index: index) called }
+  claim if old app.screen is :reading(index) | :rejected(index) | :ruled_out(_, index) {
+    reader.page(index: index) called
+  }
 
   // No key swaps an open case for another, moves its bug or changes one of its sessions.
   claim if old app.hunt.status is :open { app.hunt.continues(old app.hunt) }
