@@ -100,6 +100,9 @@ proof fn the_next_step_is_covered(
   require is_closed(dodges, dodges, done + 1, first, second)
   claim covers_all(dodges, done + 1, first, second)
 
+  // Each earlier dodge has its arrival at the same place, and the arrivals are covered.
+  prove every at in 0..earlier.size { covers(dodges, arrivals[at].actions, second) }
+  prove every dodge in earlier { covers(dodges, dodge.actions + [first[done].action], second) }
   prove every actions: [Action] {
     if has_reached(done + 1, first, actions) { covers(dodges, actions, second) }
   } by {
