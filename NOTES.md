@@ -1,7 +1,8 @@
 # Notes
 
 ## Open questions about the spec
-None.
+- What should `u` do when a newer theory has taken the old number? `k` reuses a free number at once, and rule 10 lets nothing move or replace the newer one. For now the theory comes back under another number, and the notebook says which. Refusing would lose it for good, since discarding the newer one only makes that the next to come back. With nine kept, nothing comes back.
+- Should `u` bring back a theory that means the same as one that I've kept since? For now it does, though `k` would refuse it, so the notebook can hold both.
 
 ## Rules that must always hold
 1. A session crashes exactly when it contains the hidden sequence, whether it came with the case, from a test run or with a rejected report.
@@ -15,6 +16,8 @@ None.
 9. The notebook tells the truth: a theory is ruled out exactly when a session of the case contradicts it, and predicts a crash exactly when the script contains it.
 10. A theory keeps its steps and its number until I discard it or start the next case.
 11. The notebook costs no star or test run, and while the case is open it gives no hint beyond what the sessions show.
+12. A theory comes back with just the steps and bans that it had when I discarded it, and only once for each discard.
+13. Bringing one back costs no star or test run, and leaves the filter and the sessions as they are.
 
 ## Other rules
 - The game limps on to the end of a session before it crashes, so the last line of a log doesn't give the last step away.
@@ -31,10 +34,12 @@ None.
 - A theory is the filter, less any ban in parentheses or repeated between the same two steps, under the lowest free number from 1 to 9. Keeping one is refused, for the first reason that applies, if the filter has no step, if no possible session could tell it from a kept theory, or if nine are kept. The answer shows until the next key.
 - Loading a theory replaces the filter, with the cursor at the end. A free number does nothing.
 - The notebook opens on its first theory. A theory is ruled out by the lowest-numbered session that has its steps and ran clean, or lacks them and crashed, and test runs and rebuttals count. Discarding one doesn't ask first.
+- In an open case's notebook, even an empty one, `u` brings back the latest discard that isn't back yet, as far back as the start of the case, and chooses its row. If there's none, or nine theories are kept, it says so and changes nothing. The answer shows until the next key.
+- A theory comes back under its old number. If that's taken, it gets the lowest free number that no other discarded theory is waiting for, or failing that the lowest free one. It's then like any other, and is judged by the sessions that came while it was gone too. Until then it isn't listed, loaded or named anywhere.
 - The lab shows what the filter, if it has a step, and each theory that still fits predict for the script. If two or more theories fit and they all agree, it warns, whatever the filter predicts, and still allows the run. It spells each one as it's typed, as in `tJhGl`.
 - The page of a test run or a fresh rebuttal names the theories that fitted until then and no longer do, but only when it first opens.
-- In a closed case, the notebook also calls each theory right or wrong, as its report would have been, and none can be loaded or discarded. The next case starts with an empty one.
-- Nine theories fit on 80 by 24, in the notebook and the lab. One of over eight pieces may be cut short on screen.
+- In a closed case, the notebook also calls each theory right or wrong, as its report would have been, and none can be loaded, discarded or brought back, so its key bar leaves those keys out. The next case starts with an empty one, and nothing to bring back.
+- Nine theories fit on 80 by 24, in the lab, and in the notebook with the answer to `u` and the keys. One of over eight pieces may be cut short on screen.
 - A case starts with three stars. A solved one keeps at least one, and one that's given up gets none. Test runs cost no stars, and reports are unlimited.
 - A closed case shows the hidden sequence, its coincidences, and a clean session for each part. The marks in such a session are numbered as the answer numbers its steps, so without step 1 the first mark reads "2 of 5".
 - The next case has the next number. It stays at the same level after giving up, and at legend.
