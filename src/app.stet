@@ -3,7 +3,7 @@ import ./browse { Shelf, Tally }
 import ./case { Case, Solution, disproves }
 import ./draft { Draft, typed_actions }
 import ./mystery { Level }
-import ./notebook { Keeping, Notebook, Number, Theory }
+import ./notebook { Keeping, Notebook, Number, Recall, Theory }
 import ./sequence
 
 pub type Screen =
@@ -36,6 +36,7 @@ pub data App {
   notebook: Notebook = Notebook.new(),
   chosen: Size = 0,  // A row of the notebook.
   keeping: Keeping? = none,  // The answer to the last key, if that asked to keep the filter.
+  recall: Recall? = none,  // The same, if it asked for a discarded theory.
   is_fresh: Bool = false,  // The session that's being read is new, and is open for the first time.
 }
 
@@ -128,6 +129,15 @@ pub fn App.discard_chosen(edit self) {
   }
 
   if @chosen_theory() is some(theory) { @notebook.discard(theory.number) }
+}
+
+pub fn App.bring_back(edit self) {
+  recall = @notebook.bring_back()
+  @recall = recall
+  if recall is :back(number, _) {
+    @chosen = @notebook.theories().find_where(theory => theory.number == number)
+      else panic("a theory that's back is listed")
+  }
 }
 
 pub fn App.start_script(edit self) {

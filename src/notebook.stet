@@ -8,6 +8,7 @@ import ./sequence { Step, contains, matches }
 
 pub const capacity = 9
 pub type Number = Int where 1 <= it <= capacity
+const numbers: List<Number> = List.filled_by(capacity, at => at + 1)
 pub data Theory { number: Number, steps: List<Step> }
 
 // Returns the index of the first session that contradicts the theory, or none if it still fits.
@@ -40,7 +41,15 @@ pub fn cannot_tell_apart(rivals: [Theory], script: [Action]) -> Bool {
 // What came of asking to keep a theory. All but the first are refusals.
 pub type Keeping = kept(Number) | no_step | same_as(Number) | full
 
-pub type Notebook { slots: [List<Step>?; capacity] = [none; capacity] }
+// What came of asking for a discarded theory. It had the number `was` when it was discarded.
+pub type Recall = back(number: Number, was: Number) | none_discarded | full
+
+pub type Notebook {
+  slots: [List<Step>?; capacity] = [none; capacity],
+
+  // The discards that aren't back yet, oldest first. They're shared, since every key copies this.
+  pub readonly discarded: List<Frozen<Theory>> = [],
+}
 
 pub fn Notebook.new() -> Notebook { Notebook {} }
 
@@ -132,5 +141,25 @@ pub fn Notebook.discard(edit self, number: Number) {
   claim @get(number) is none
   claim every other: Number { other == number or @get(other) == (old self).get(other) }
 
-  @slots[number - 1] = none
+  steps = @slots[number - 1].take() else return
+  @discarded.push(Frozen.of(Theory { number, steps }))
+}
+
+// Undoes the latest discard that hasn't been undone.
+pub fn Notebook.bring_back(edit self) -> Recall {
+  theory = @discarded.last() else return :none_discarded
+  number = @place_for(theory.number) else return :full
+  @slots[number - 1] = theory.steps
+  recall = Recall.back(number, theory.number)
+  _ = @discarded.pop()
+  recall
+}
+
+// A theory that was kept in the meantime keeps its number, so the one that comes back gives way.
+// If it can, it leaves the other discards their numbers too.
+fn Notebook.place_for(self, was: Number) -> Number? {
+  if @get(was) is none { return was }
+  free = numbers.filter(number => @get(number) is none)
+  free.first_where(number => not @discarded.any(theory => theory.number == number))
+    else free.first()
 }

@@ -4,7 +4,7 @@ import extra/tui { Run }
 import ./app { App }
 import ./browse { Tally }
 import ./draft { Draft }
-import ./notebook { Theory }
+import ./notebook { Recall, Theory }
 import ./sequence { Step }
 import ./widgets { line, muted, run }
 
@@ -24,10 +24,23 @@ pub fn show(edit app: App) {
     app.filter == old app.filter and app.notebook == old app.notebook
   }
 
+  // The answer to `u` lasts until the next key, which still does its usual job.
+  if app.recall is not none {
+    ui.intercept_keys(_ => {
+      app.recall = none
+      false
+    })
+  }
+
   theories = app.notebook.theories()
   ui.panel("Notebook", height: :fill, () => {
-    if theories.is_empty() { return explain_keeping() }
-    app.chosen = ui.list("theories", theories.size, app.chosen, row => entry(app, theories[row]))
+    if theories.is_empty() {
+      explain_keeping()
+    } else {
+      app.chosen = ui.list("theories", theories.size, app.chosen, row => entry(app, theories[row]))
+    }
+
+    if app.recall is some(recall) { ui.label(" {answer(recall)}", style: widgets.notice) }
   })
 
   is_open = app.hunt.status is :open
@@ -37,12 +50,23 @@ pub fn show(edit app: App) {
 
   if is_open and ui.is_pressed(:enter) { app.load_chosen() }
   if is_open and (widgets.is_backspace() or ui.is_pressed(:delete)) { app.discard_chosen() }
+  if is_open and ui.is_pressed(:char('u')) { app.bring_back() }
   if ui.is_pressed(:char('w')) { app.explain_chosen() }
   if ui.is_pressed(:escape) { app.close_notebook() }
 }
 
+fn answer(recall: Recall) -> Text {
+  match recall {
+    :back(number, was) if number == was => "Theory {number} is back."
+    :back(number, was) => "Theory {number} is back. It was theory {was}, but that number is taken."
+    :none_discarded => "There's nothing to bring back."
+    :full => "The notebook is full, so nothing can be brought back."
+  }
+}
+
 fn explain_keeping() {
   ui.column(
+    height: :fill,
     padding: (1, 0),
     () => ui.text(
       "The notebook is empty. On the board, press k to keep the filter as a theory. You can keep nine, and see here which of them still fit every session."

@@ -1,4 +1,4 @@
-import ./helpers { sequence_of }
+import ./helpers { keys_of, sequence_of }
 import ./playing { Player, backspace, delete, down, escape, marks_on, rows_of, up }
 
 fn numbers(player: Player) -> List<Int> { player.app.notebook.theories().map(each => each.number) }
@@ -84,7 +84,7 @@ test "discarding the last theory chooses the one before it" {
   expect numbers(player) == [1]
 }
 
-test "an empty notebook explains k, and only Esc does anything there" {
+test "an empty notebook explains k, and has nothing to choose, load or discard" {
   var player = Player.new()
   empty = player.press(each("o", "hko{delete}"))
   expect empty.contains("press k to keep the filter as a theory")
@@ -131,4 +131,125 @@ test "a closed case's theories can be read, but not loaded or discarded" {
 test "the next case starts with an empty notebook" {
   var player = Player.with_three_theories()
   expect player.press(each("n\r", "1!\r") + "no").contains("The notebook is empty")
+}
+
+const nothing = "There's nothing to bring back."
+
+// Each theory's number and keys, as in "1 tJhGl".
+fn kept(player: Player) -> List<Text> {
+  player.app.notebook.theories().map(each => "{each.number} {keys_of(each.steps)}")
+}
+
+const the_three: List<Text> = ["1 tJhGl", "2 tDhGl", "3 tJh"]
+
+test "u brings back the discarded theory, and chooses its row" {
+  var player = Player.with_three_theories()
+  before = rows_of(player.press("o"))
+  expect rows_of(player.press("{down}{backspace}" + each("", up) + "u"))
+    == before + ["Theory 2 is back."]
+  expect player.app.chosen == 1
+  expect player.press("\r").contains("Filter") and player.app.filter.steps() == sequence_of("tDhGl")
+}
+
+test "u undoes each discard in turn, from an empty notebook" {
+  var player = Player.with_three_theories()
+  rows = rows_of(player.press("o"))
+  expect player.press("{down}{down}{backspace}{up}{backspace}{backspace}").contains("is empty")
+  expect rows_of(player.press("u")) == rows[2..4] + ["Theory 2 is back."]
+  expect rows_of(player.press("u")) == rows[..4] + ["Theory 1 is back."]
+  expect rows_of(player.press("u")) == rows + ["Theory 3 is back."]
+  expect rows_of(player.press("u")) == rows + [nothing] and player.app.chosen == 2
+  expect rows_of(player.press(down)) == rows
+  expect kept(player) == the_three
+}
+
+test "a theory is gone until it's back, and then counts the sessions that it missed" {
+  var player = Player.with_three_theories()
+  board = player.frame_after("o{down}{backspace}{escape}").runs()
+  expect player.frame_after("2").runs() == board and player.frame_after("u").runs() == board
+  expect not player.press("rxtdhl").contains("Theory 2")
+  page = player.press("\r")
+  expect page.contains("Session #73") and page.contains("CRASH") and not page.contains("rules out")
+
+  rows = rows_of(player.press("{escape}ou"))
+  expect rows[2].starts_with("2 ") and rows[3] == "24 of 25 crashed 0 of 48 clean ruled out by #73"
+  page_of_two = player.press("w")
+  expect page_of_two.contains("Session #73") and page_of_two.contains("●●●○  ★★★")
+  expect player.app.filter.steps() == sequence_of("tJh")
+}
+
+test "a theory comes back once for each discard, and the lab lists it again" {
+  var player = Player.with_three_theories()
+  expect player.press("o{backspace}u{backspace}uu").contains(nothing) and kept(player) == the_three
+  lab = player.press("{escape}rxtjhl")
+  expect lab.contains("Theory 1 clean tJhGl") and lab.contains("Theory 2 CRASH tDhGl")
+}
+
+test "nine theories fit with the answer to u and the keys" {
+  var player = Player.with_three_theories()
+  screen = player.press("xbkxckxdkxfkxgkxhko{down.repeat(8)}{backspace}u")
+  rows = rows_of(screen)
+  expect rows.size == 19 and rows[0].starts_with("1 trade") and not screen.contains("…")
+  expect rows[16..]
+    == ["9 horse", "24 of 24 crashed 38 of 48 clean ruled out by #01", "Theory 9 is back."]
+  expect screen.contains("↑↓ choose") and screen.contains("Esc back")
+}
+
+test "nothing comes back once the case is closed, or in the next one" {
+  var player = Player.with_three_theories()
+  list = player.press("o{down}{backspace}{escape}" + each("n\r", "1!\r") + "o")
+  expect player.press("u") == list and numbers(player) == [1, 3]
+  expect player.press("{escape}nou").contains(nothing) and numbers(player).is_empty()
+}
+
+test "u does nothing on the other screens" {
+  var player = Player.with_three_theories()
+  way = each("", "?", "r", "\r", "!", "!\r", "n", "q", "o{down}w", "n\r", "n\r\r")
+  screen = player.frame_after("o{backspace}{escape}{way}").runs()
+  expect player.frame_after("u").runs() == screen and numbers(player) == [2, 3]
+}
+
+test "the answer to u shows until the next key, whichever that is" {
+  var player = Player.with_three_theories()
+  expect player.press("o{down}{down}{backspace}u").contains("Theory 3 is back.")
+  expect player.press("").contains("Theory 3 is back.")
+  after = player.press(each("z", up, backspace, "w{escape}", "{escape}o", "\ro"))
+  expect after.contains("Notebook") and not after.contains("is back")
+}
+
+test "the arrows choose again once a theory is back in an empty notebook" {
+  var player = Player.with_three_theories()
+  _ = player.press("o{backspace.repeat(9)}uu{down}\r")
+  expect numbers(player) == [2, 3] and player.app.filter.steps() == sequence_of("tJh")
+  expect player.app.chosen == 1
+}
+
+test "a theory whose number was taken comes back under another, and the newer one stays" {
+  var player = Player.with_three_theories()
+  expect player.press("o{down}{backspace}{escape}xbk").contains("Kept as theory 2.")
+  expect player.press("ou").contains("Theory 4 is back. It was theory 2, but that number is taken.")
+  expect kept(player) == ["1 tJhGl", "2 b", "3 tJh", "4 tDhGl"] and player.app.chosen == 3
+  expect player.press("u").contains(nothing)
+}
+
+test "a theory that gives way leaves the other discards their numbers" {
+  var player = Player.with_three_theories()
+  _ = player.press("o{down}{down}{backspace.repeat(3)}{escape}xbkouuu")
+  expect kept(player) == ["1 b", "2 tDhGl", "3 tJh", "4 tJhGl"]
+}
+
+test "the last free number goes to the latest discard, and then the notebook is full" {
+  var player = Player.with_nine_rivals()
+  expect player.press("o{down}{backspace}{up}{backspace}{escape}xbkou")
+    .contains("Theory 2 is back.")
+  expect kept(player)[..2] == ["1 b", "2 tJhGl"]
+  before = copy player.app
+  expect player.press("u").contains("The notebook is full, so nothing can be brought back.")
+  expect player.app.notebook == before.notebook and player.app.chosen == before.chosen
+}
+
+test "a theory comes back even if one that means the same was kept since" {
+  var player = Player.with_three_theories()
+  _ = player.press("o{backspace}{backspace}{escape}xtTDhGlkou")
+  expect kept(player) == ["1 tTDhGl", "2 tDhGl", "3 tJh"]
 }
