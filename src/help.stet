@@ -13,6 +13,7 @@ const keys = [
   ("Tab", "switch lists. Unexplained sessions contradict the filter"),
   ("k  1-9", "keep the filter as a theory, load the theory with that number"),
   ("o", "open the notebook, where w shows why a theory is ruled out"),
+  ("u", "in the notebook, bring back the theory that you discarded last"),
   ("r", "request a fresh test run, to rule out a coincidence"),
   ("!", "file the filter as your bug report"),
   ("n  ?  q", "give up the case, show this page, quit"),
@@ -23,7 +24,6 @@ pub fn show(edit app: App) {
     ui.text(
       "Goose of Destiny ships on Friday, and it keeps crashing for some testers. One hidden sequence of actions is to blame. Every session that contains it crashes, sooner or later, and no other session does."
     )
-    ui.label("")
     ui.text(
       "Build a filter that matches every crash, and no clean session. Typing hSm, for example, makes this one:"
     )

@@ -1,5 +1,5 @@
 import ./helpers { sequence_of }
-import ./playing { Player, left }
+import ./playing { Player, down, left }
 
 test "k keeps the filter and says which theory it is, until the next key" {
   var player = Player.new()
@@ -52,4 +52,14 @@ test "the board and the briefing teach the notebook's keys" {
   expect board.contains("(any capital)")
   briefing = player.press("?")
   expect briefing.contains("keep the filter as a theory") and briefing.contains("open the notebook")
+}
+
+test "the briefing teaches u, and still fits without scrolling" {
+  var player = Player.new()
+  briefing = player.press("?")
+  expect briefing.contains(
+    "u           in the notebook, bring back the theory that you discarded last"
+  )
+  expect briefing.contains("Goose of Destiny") and briefing.contains("show this page, quit")
+  expect player.press(down) == briefing
 }

@@ -45,7 +45,10 @@ pub fn show(edit app: App) {
 
   is_open = app.hunt.status is :open
   var keys: List<(Str, Str)> = [("↑↓", "choose"), ("w", "why ruled out")]
-  if is_open { keys.extend([("Enter", "load"), ("Bksp Del", "discard")]) }
+  if is_open {
+    keys.extend([("Enter", "load"), ("Bksp Del", "discard"), ("u", "undo")])
+  }
+
   widgets.key_bar(keys + [("Esc", "back")])
 
   if is_open and ui.is_pressed(:enter) { app.load_chosen() }

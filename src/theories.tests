@@ -192,12 +192,15 @@ test "nine theories fit with the answer to u and the keys" {
   expect rows.size == 19 and rows[0].starts_with("1 trade") and not screen.contains("…")
   expect rows[16..]
     == ["9 horse", "24 of 24 crashed 38 of 48 clean ruled out by #01", "Theory 9 is back."]
-  expect screen.contains("↑↓ choose") and screen.contains("Esc back")
+  expect screen.contains(
+    "↑↓ choose  w why ruled out  Enter load  Bksp Del discard  u undo  Esc back"
+  )
 }
 
 test "nothing comes back once the case is closed, or in the next one" {
   var player = Player.with_three_theories()
   list = player.press("o{down}{backspace}{escape}" + each("n\r", "1!\r") + "o")
+  expect list.contains(" ↑↓ choose  w why ruled out  Esc back") and not list.contains(" u ")
   expect player.press("u") == list and numbers(player) == [1, 3]
   expect player.press("{escape}nou").contains(nothing) and numbers(player).is_empty()
 }
