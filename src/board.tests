@@ -4,7 +4,7 @@ import ./compare
 import ./draft { Draft }
 import ./helpers { keys_of, model_contains, played, sequence_of, tokens_of }
 import ./mystery { Level }
-import ./playing { Player, backspace, down, escape, left, marks_on, right, rows_of }
+import ./playing { Player, backspace, down, escape, left, marks_on, nine_rivals, right, rows_of }
 
 // A Letter picks one of the case's own actions, so that filters often match some sessions.
 type Letter = u8
@@ -26,6 +26,7 @@ type Move =
   | keep_suspect(u8)  // Types the bug or one of its rivals, and keeps that.
   | load(Digit)
   | discard(u8)
+  | bring_back
 
 type Model {
   hidden: List<Step>,
@@ -37,6 +38,7 @@ type Model {
   stars: Size = 3,
   suspects: List<List<Step>>,
   theories: Map<Int, List<Step>> = Map(),
+  discards: List<(Int, List<Step>)> = [],  // The latest comes first.
 }
 
 fn Model.of(player: Player) -> Model {
@@ -266,6 +268,35 @@ fn keep(edit player: Player, edit model: Model) {
   _ = player.press("z")
 }
 
+fn discard(edit player: Player, edit model: Model, choice: u8) {
+  if model.theories.is_empty() { return }
+  row = choice % model.theories.size
+  _ = player.press("o{down.repeat(row)}{backspace}{escape}")
+  number = model.numbers()[row]
+  model.discards.insert(0, (number, model.theories[number]))
+  _ = model.theories.swap_remove(number)
+}
+
+fn bring_back(edit player: Player, edit model: Model) {
+  screen = player.press("ou")
+  free = [1, 2, 3, 4, 5, 6, 7, 8, 9].filter(number => not model.theories.has(number))
+  if model.discards.is_empty() {
+    expect screen.contains("There's nothing to bring back.")
+  } else if free.is_empty() {
+    expect screen.contains("is full, so nothing can be brought back.")
+  } else {
+    (was, steps) = model.discards.remove(0)
+    awaited = model.discards.map(each => each.0)
+    number = free.sorted_by(each => (each != was, awaited.has(each), each))[0]
+    model.theories[number] = steps
+    expect screen.contains("Theory {number} is back.")
+    expect screen.contains("It was theory {was},") == (number != was)
+    expect model.numbers()[player.app.chosen] == number
+  }
+
+  _ = player.press(escape)
+}
+
 // A test run is selected, on the next list that has it.
 fn Model.turn_to(edit self, index: Size) {
   while not @lists()[@list].has(index) { @list = (@list + 1) % 4 }
@@ -329,7 +360,7 @@ fn play(edit player: Player, edit model: Model, moves: [Move]) {
       :next_list => "\t"
       :load(digit) => "{digit}"
       :keep_suspect(choice) => "x" + keys_of(model.suspects[choice % model.suspects.size])
-      :read_first | :run_test(_) | :report | :keep | :discard(_) => ""
+      :read_first | :run_test(_) | :report | :keep | :discard(_) | :bring_back => ""
     }
 
     _ = player.press(keys)
@@ -361,11 +392,8 @@ fn play(edit player: Player, edit model: Model, moves: [Move]) {
       :load(digit) => if model.theories.get(digit) is some(steps) {
         (model.before, model.after) = (keys_of(steps), "")
       }
-      :discard(choice) => if not model.theories.is_empty() {
-        row = choice % model.theories.size
-        _ = player.press("o{down.repeat(row)}{backspace}{escape}")
-        _ = model.theories.swap_remove(model.numbers()[row])
-      }
+      :discard(choice) => discard(edit player, edit model, choice)
+      :bring_back => bring_back(edit player, edit model)
     }
 
     expect_board(edit player, model)
@@ -419,6 +447,41 @@ test "the notebook agrees with the model through a whole case" {
   for letter in 0..9 { play(edit player, edit model, [:step(u8(letter)), :keep]) }
   expect model.theories.size == 9 and not model.fitting().has(2)
 
-  play(edit player, edit model, [:discard(4), :discard(1), :load(2), :keep, :load(1), :report])
+  play(edit player, edit model, [:discard(4), :discard(1), :load(2), :keep])
+
+  // Theory 2's number has been taken, so it gets theory 5's, and then that one has no room.
+  play(edit player, edit model, [:bring_back, :bring_back])
+  expect model.theories.size == 9 and model.discards.size == 1
+
+  play(edit player, edit model, [:load(1), :report])
   expect player.app.hunt.status is :solved
+}
+
+type Shuffle = keep(Letter) | discard(u8) | bring_back
+
+// Generated moves seldom bring a theory back after its number was taken. These start from a
+// notebook that's nearly full, so they also reach one that has no number left.
+test "keeping, discarding and bringing back agree with the model" (shuffles: List<Shuffle>) {
+  set_time_limit(120s)
+  var player = Player.new(:senior, 8131)
+  var model = Model.of(player)
+  for at, keys in nine_rivals[..7] {
+    _ = player.press("{keys}kx")
+    model.theories[at + 1] = sequence_of(keys)
+  }
+
+  for shuffle in shuffles.first_items(30) {
+    match shuffle {
+      :keep(letter) => {
+        model.before += "{model.key(letter)}"
+        _ = player.press("{model.key(letter)}")
+        keep(edit player, edit model)
+      }
+      :discard(choice) => discard(edit player, edit model, choice)
+      :bring_back => bring_back(edit player, edit model)
+    }
+
+    expect player.app.notebook.theories().map(each => (Int(each.number), each.steps))
+      == model.numbers().map(number => (number, model.theories[number]))
+  }
 }

@@ -166,6 +166,9 @@ test "no screen of an open case depends on its secrets, however close the filter
       press_in_both(edit player, decoy, key)
     }
 
+    // A theory is discarded and brought back, and then there's nothing to bring back.
+    for key in ["o", backspace, "u", "u", escape] { press_in_both(edit player, decoy, key) }
+
     for key in ["?", "!", "n", "q", "r"] {
       press_in_both(edit player, decoy, key)
       press_in_both(edit player, decoy, escape)
@@ -198,6 +201,7 @@ const other_keys = [
   "k",
   "o",
   "w",
+  "u",
   "1",
   "2",
   down,

@@ -220,6 +220,13 @@ test "the answer to u shows until the next key, whichever that is" {
   expect after.contains("Notebook") and not after.contains("is back")
 }
 
+test "keys that arrive together discard and bring back what they do one at a time" {
+  var steady = Player.with_three_theories(), hasty = Player.with_three_theories()
+  keys = ["o", backspace, backspace, "u", down, backspace, "u", "u", each("u", down, backspace)]
+  for key in keys { _ = steady.press(key) }
+  expect hasty.frame_after(keys.join("")).runs() == steady.frame_after("").runs()
+}
+
 test "the arrows choose again once a theory is back in an empty notebook" {
   var player = Player.with_three_theories()
   _ = player.press("o{backspace.repeat(9)}uu{down}\r")

@@ -188,6 +188,8 @@ const every_key = [
   "1",
   "2",
   "gkow",
+  "u",
+  "gko{backspace}",
 ]
 
 test "no keys at any size crash the game, change a session or reveal an open case" (
@@ -223,6 +225,7 @@ test "keys that arrive together do what they do one at a time" (choices: List<u8
   expect hasty.app.filter == steady.app.filter and hasty.app.screen == steady.app.screen
   expect hasty.app.hunt.sessions == steady.app.hunt.sessions
   expect hasty.app.notebook == steady.app.notebook and hasty.app.keeping == steady.app.keeping
+  expect hasty.app.recall == steady.app.recall
 }
 
 // Each flaw in the debrief's words, with a sequence that has all the other parts. It's written

@@ -54,6 +54,12 @@ fn main() {
   wait_for(terminal, edit screen, "could tell this from theory 9")
   terminal.add("o".bytes)
   wait_for(terminal, edit screen, "9 horse, no save, map")
+  terminal.add("\x7f".repeat(12).bytes)
+  wait_for(terminal, edit screen, "The notebook is empty")
+  terminal.add("u".repeat(9).bytes)
+  wait_for(terminal, edit screen, "Theory 1 is back.")
+  terminal.add("u".bytes)
+  wait_for(terminal, edit screen, "nothing to bring back")
   terminal.add("w".bytes)
   wait_for(terminal, edit screen, "Theory 1 is ruled out")
   terminal.add("\r\r9r\r".bytes)
