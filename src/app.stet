@@ -62,6 +62,7 @@ pub fn App.new(level: Level, number: u32) -> App {
   claim result.is_consistent() and result.hunt.status is :open and result.hunt.test_runs_left == 4
   claim result.filter.tokens.is_empty() and result.script.tokens.is_empty()
   claim every theory: Number { result.notebook.get(theory) is none }
+  claim result.notebook.discarded.is_empty()
 
   App { level, number, hunt: Case.new(level, number) }
 }
@@ -128,10 +129,31 @@ pub fn App.discard_chosen(edit self) {
     }
   }
 
+  claim if (old self).chosen_theory() is some(theory) {
+    @notebook.discarded.last()?.value == theory
+      and @notebook.discarded[..@notebook.discarded.size - 1] == (old @notebook).discarded
+  } else {
+    @notebook.discarded == (old @notebook).discarded
+  }
+
   if @chosen_theory() is some(theory) { @notebook.discard(theory.number) }
 }
 
 pub fn App.bring_back(edit self) {
+  claim never panics
+
+  // The case and the filter stay as they are.
+  claim identical(self, App { ..old self, notebook: @notebook, chosen: @chosen, recall: @recall })
+
+  // The theory that's said to be back is chosen. It's the latest discard, which is used up.
+  claim if @recall is some(:back(number, _)) {
+    (old @notebook).discarded.last() is some(latest)
+      and @chosen_theory() == Theory { number, steps: latest.steps }
+      and @notebook.discarded + [latest] == (old @notebook).discarded
+  } else {
+    @notebook == old @notebook and @chosen == old @chosen
+  }
+
   recall = @notebook.bring_back()
   @recall = recall
   if recall is :back(number, _) {

@@ -50,6 +50,8 @@ pub type Notebook {
   // The discards that aren't back yet, oldest first. They're shared, since every key copies this.
   pub readonly discarded: List<Frozen<Theory>> = [],
 }
+  // Nothing else adds a discard, changes one or uses one up.
+  claim every method except [discard, bring_back] { @discarded == old @discarded }
 
 pub fn Notebook.new() -> Notebook { Notebook {} }
 
@@ -141,12 +143,46 @@ pub fn Notebook.discard(edit self, number: Number) {
   claim @get(number) is none
   claim every other: Number { other == number or @get(other) == (old self).get(other) }
 
+  // It's remembered once, just as it was, after the earlier discards.
+  claim if (old self).get(number) is some(steps) {
+    @discarded.last()?.value == Theory { number, steps }
+      and @discarded[..@discarded.size - 1] == old @discarded
+  } else {
+    @discarded == old @discarded
+  }
+
   steps = @slots[number - 1].take() else return
   @discarded.push(Frozen.of(Theory { number, steps }))
 }
 
 // Undoes the latest discard that hasn't been undone.
 pub fn Notebook.bring_back(edit self) -> Recall {
+  // It's only refused if there's no discard or no free number, and then nothing changes.
+  claim (result is :none_discarded) == (old @discarded).is_empty()
+  claim (result is :full)
+    == (not (old @discarded).is_empty()
+      and every number: Number { (old self).get(number) is not none })
+
+  claim result is :back(_, _) or identical(self, old self)
+
+  // The latest discard is used up, and its steps are back, under its old number if that's free.
+  claim if result is :back(number, was) {
+    (old @discarded).last() is some(latest)
+      and @discarded == (old @discarded)[..(old @discarded).size - 1]
+      and @get(number) == latest.steps
+      and was == latest.number
+      and (number == was) == ((old self).get(was) is none)
+  }
+
+  // No kept theory is replaced or moved, and no other one appears.
+  claim every number: Number {
+    if result is :back(place, _) and place == number {
+      (old self).get(number) is none
+    } else {
+      @get(number) == (old self).get(number)
+    }
+  }
+
   theory = @discarded.last() else return :none_discarded
   number = @place_for(theory.number) else return :full
   @slots[number - 1] = theory.steps

@@ -19,7 +19,11 @@ pub fn show(edit app: App) {
     widgets.is_backspace returned true or ui.is_pressed(:delete) returned true
   }
 
-  // Once the case is closed, none can be loaded or discarded.
+  // One is only brought back when the player asks, and only loading one changes the filter.
+  claim before App.bring_back(_) { ui.is_pressed(:char('u')) returned true }
+  claim app.filter == old app.filter or App.load_chosen called
+
+  // Once the case is closed, none can be loaded, discarded or brought back.
   claim if old app.hunt.status is not :open {
     app.filter == old app.filter and app.notebook == old app.notebook
   }

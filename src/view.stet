@@ -34,7 +34,14 @@ pub fn show(edit app: App) {
     }
   }
 
+  // The discards wait unchanged until they're brought back, or the next case starts.
+  claim app.notebook.discarded == (old app).notebook.discarded
+    or App.discard_chosen called
+    or App.bring_back called
+    or App.next_case called
+
   claim if old app.screen is not :notebook { App.discard_chosen never called }
+  claim if old app.screen is not :notebook { App.bring_back never called }
 
   // The board, where theories are kept and loaded, and the notebook cost no star or test run.
   claim if old app.screen is :board | :notebook | :ruled_out(_, _) {
