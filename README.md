@@ -20,6 +20,7 @@ Type `hSm` for "mount a horse, and later open the map, with no save in between".
 | Tab | Switches between the matching, left out, unexplained and crashed sessions |
 | `k`, `1` to `9` | Keep the filter as a theory, or load the theory that has that number |
 | `o` | Opens the notebook, from the board or the debrief. There `w` shows the session that rules a theory out, Enter loads it, Backspace or Delete discards it, and Esc leaves |
+| `u` | In the notebook, brings back the theory that you discarded last. Press it again for the one before. If its number has been taken since, it gets a free one |
 | `r` | Requests a test run, from a script that you write. A case has four |
 | `!` | Files the filter as your report. A rejection costs a star |
 | `n`, `?`, `q` | Give up the case, show the briefing, quit |
@@ -40,6 +41,7 @@ The proofs cover every level and case number, and filters, scripts and sessions 
 | Lists | Each list has just the sessions that belong on it, once each and newest first, and its size agrees with the counts. A row is only drawn for a session that belongs on the chosen list. | The numbers on the tabs, that every row is drawn and in order, and the marks in a row |
 | Marks | A session's page is given a real attempt at the filter or the theory, and no attempt has more steps. It's given a spoiler exactly when the next step's action follows such an attempt, and that's the first banned action after the one that's marked | How the marks are drawn and numbered, the page's words, and that the latest attempt is chosen |
 | Keeping theories | Keeping is refused exactly when there's no step, no possible session could tell the steps from a kept theory, or nine are kept, for the first of those reasons. Otherwise they take the lowest free number. No key changes a theory or its number, except by discarding the chosen one with Backspace or Delete, or starting the next case, whose notebook is empty. No key on the board or in the notebook changes the case, so none costs a star or a test run | That `k` keeps the filter, that a digit or Enter loads the right theory, the words of the answer, and that comparing two theories ends, and how soon |
+| Bringing one back | A discard is remembered once, with its number and steps, and nothing but bringing it back or the next case removes it. Only `u` in an open case's notebook brings one back. That takes the latest discard, with just its steps and bans, uses it up and chooses its row. It gets its old number exactly when that's free, and never replaces or moves a kept theory. It's refused exactly when there's no discard or nine are kept, and then the notebook doesn't change. The filter, the sessions, the stars and the test runs stay as they are. A new case has no discards | That `u` asks for it, which number it gets if its own is taken, the words of the answer and how long they show, and that the keys fit |
 | The notebook | A theory's row is given its own counts and the first session that contradicts it, or none if no session does. A page that `w` opens is that session. Once the case is closed, a theory is called right exactly when its report would be accepted, and the notebook changes neither the theories nor the filter | That every theory is listed, the words in its row, that `w` opens the page, and which theories a fresh session's page names |
 | Predictions | The lab's predictions are for the filter, if it has a step, and for just the theories that fit. Each is a crash exactly when the script contains its steps | That each is drawn, and that the warning shows when it should |
 | Reports | The report that's shown and filed is the filter. Judging it always ends. It's accepted exactly when no possible session could tell it from the hidden sequence. A rejection opens a session that has its steps and ran clean, or lacks them and crashed, and that's one you already had if any will do | That the dialog draws all of it, that `!` and Enter file it, and how long judging takes |
