@@ -28,26 +28,34 @@ Type `hSm` for "mount a horse, and later open the map, with no save in between".
 Keep the rivals in the notebook, which holds nine. As you write a script, the lab shows what each one that still fits predicts, so you can pick a run that tells them apart. A session that lacks your steps is marked as far as it gets, with what stopped it.
 
 ## How sure it is
-The proofs cover every level and case number, and filters, scripts and sessions of any length. They stop at the values that are handed to the code that draws. `stet prove --list-claims` lists them.
+The proofs cover every level and case number, and filters, scripts and sessions of any length. `stet prove --list-claims` lists them. Two gaps apply to the whole table:
+
+- **Drawing.** The proofs are about the values that a screen is given. Its words, digits, marks and layout are only tested, and so is that it draws every row.
+- **Keys.** Most proofs are about one action, such as discarding a theory or filing a report. That a key does its own action, once, and nothing more is only tested, except where a rule says "no key" or "only".
+
+A *piece* is a step or a ban. Two sequences *mean the same* if no possible session could tell them apart. A session *contradicts* a theory or a report if it has its steps and ran clean, or lacks them and crashed.
 
 | About | Proved | Only tested |
 |-|-|-|
-| Crashes | A session is marked as crashed exactly when it contains the hidden sequence | That the screen says CRASH for just those |
-| The bug never moves | No key changes an open case's hidden sequence, changes or removes one of its sessions, or swaps it for another case. A closed case never reopens | |
-| Making a case | It always finishes, without a panic, with 24 crashed and 48 clean sessions | That a level and a number keep giving the same case, that the sequence is as large as the level says, and that planted coincidences fit every playtest |
-| Every part matters | Every step, every ban and the order of each two neighboring steps has a clean session with everything but that part, where a first or last step takes the ban beside it away too. The debrief's evidence has all of those parts and no others, and the page that it opens for one is such a session. For a step, it's one that really lacks a step and doesn't just break a ban, if the playtests have any | That they always do have one, the words and session numbers in the debrief's list, the marks on that page, and that the least ambiguous session is chosen |
-| Typing | Adding or erasing a piece changes just the one at the cursor, and moving the cursor changes none. A piece is added only for its own key. The filter has the steps in the line, in order, each with just the bans between it and the step before | That every key does its edit, and how the line is drawn |
-| Counts | The two bars are given the numbers of crashed and of clean sessions that contain the filter in the line above them | The digits and cells in the bars, and the advice below them |
-| Lists | Each list has just the sessions that belong on it, once each and newest first, and its size agrees with the counts. A row is only drawn for a session that belongs on the chosen list. | The numbers on the tabs, that every row is drawn and in order, and the marks in a row |
-| Marks | A session's page is given a real attempt at the filter or the theory, and no attempt has more steps. It's given a spoiler exactly when the next step's action follows such an attempt, and that's the first banned action after the one that's marked | How the marks are drawn and numbered, the page's words, and that the latest attempt is chosen |
-| Keeping theories | Keeping is refused exactly when there's no step, no possible session could tell the steps from a kept theory, or nine are kept, for the first of those reasons. Otherwise they take the lowest free number. No key changes a theory or its number, except by discarding the chosen one with Backspace or Delete, or starting the next case, whose notebook is empty. No key on the board or in the notebook changes the case, so none costs a star or a test run | That `k` keeps the filter, that a digit or Enter loads the right theory, the words of the answer, and that comparing two theories ends, and how soon |
-| Bringing one back | A discard is remembered once, with its number and steps, and nothing but bringing it back or the next case removes it. Only `u` in an open case's notebook brings one back. That takes the latest discard, with just its steps and bans, uses it up and chooses its row. It gets its old number exactly when that's free, and never replaces or moves a kept theory. It's refused exactly when there's no discard or nine are kept, and then the notebook doesn't change. The filter, the sessions, the stars and the test runs stay as they are. A new case has no discards | That `u` asks for it, which number it gets if its own is taken, the words of the answer and how long they show, and that the keys fit |
-| The notebook | A theory's row is given its own counts and the first session that contradicts it, or none if no session does. A page that `w` opens is that session. Once the case is closed, a theory is called right exactly when its report would be accepted, and the notebook changes neither the theories nor the filter | That every theory is listed, the words in its row, that `w` opens the page, and which theories a fresh session's page names |
-| Predictions | The lab's predictions are for the filter, if it has a step, and for just the theories that fit. Each is a crash exactly when the script contains its steps | That each is drawn, and that the warning shows when it should |
-| Reports | The report that's shown and filed is the filter. Judging it always ends. It's accepted exactly when no possible session could tell it from the hidden sequence. A rejection opens a session that has its steps and ran clean, or lacks them and crashed, and that's one you already had if any will do | That the dialog draws all of it, that `!` and Enter file it, and how long judging takes |
-| Test runs | An open case allows one exactly when fewer than four have been run, and nothing else uses one up. Running a script that isn't empty always adds a session of just its actions, and opens it | That `r` and Enter ask for it, and the gauge |
-| Stars | There are three, less one for each rejection down to one, and none after giving up | The gauge |
-| No hints | The debrief is only shown when the case is closed, and nothing else is then but the notebook and its pages. While it's open, the case refuses to give its answer or to call a theory right or wrong, and its stars and test runs follow from what you've seen. No screen invents the case again, or tries a report, a test run or giving up without it counting | That nothing else on a screen gives a hint. The same keys are typed in two cases that have the same sessions and different secrets, and the screens have to match, colors included |
+| Crashes | A session counts as crashed exactly when it contains the hidden sequence | |
+| The bug never moves | While a case is open, no key changes its hidden sequence, changes or removes a session, or swaps it for another case. A closed case never reopens | |
+| Making a case | It always finishes, without a panic, with 24 crashed and 48 clean sessions | That a level and a number keep giving the same case, that the sequence is as large as the level says, and that the coincidences fit every playtest |
+| The next case | A newly made case has an empty notebook, and nothing to bring back | That `n` moves on to the right case, and carries no theory or discard over |
+| Every part matters | The parts are each step, each ban, and the order of each two neighboring steps. Each has a clean session with everything but that part. (Without a first or last step, the ban beside it goes too.) The debrief lists just those parts, and opens such a session for each. For a step, it picks one that really lacks a step, and doesn't just break a ban, if there is one | That there always is one, which lines of it are marked, and that the least ambiguous session is picked |
+| Typing | Adding or erasing a piece changes just the one at the cursor, and moving the cursor changes none. A piece is typed only by its own key. The filter has the line's steps, in order, with just the bans between them | |
+| Counts | The two bars count just the crashed and the clean sessions that contain the filter | The advice below them |
+| Lists | Each list has just the sessions that belong on it, once each and newest first. Its size agrees with the counts | The numbers on the tabs, and which actions a row marks |
+| Marks | A session's page marks an attempt that gets furthest through the filter or the theory. If a ban stopped the next step, it marks the first banned action after that attempt, and otherwise none | That it's the latest such attempt |
+| Keeping a theory | It's refused exactly when there's no step, a kept theory means the same, or nine are kept, for the first of those reasons. Otherwise it takes the lowest free number | That `k` keeps the filter, and that comparing two theories ends. On some of over 70 pieces it's known to freeze the game (REVIEWS.md) |
+| Kept theories | No key changes a kept theory or its number, except Backspace or Delete in the notebook, or starting the next case. Discarding removes just the chosen theory, and remembers it once, with its number and steps | That a digit or Enter loads the right theory |
+| Bringing one back | Only `u` in an open case's notebook brings one back. It's the latest discard, with just its steps and bans, and it comes back once, with its row chosen. It gets its old number if that's free, and never replaces or moves a kept theory. It's refused exactly when there's no discard or nine are kept, and then the notebook doesn't change. Bringing it back leaves the filter alone | Which number it gets if its own is taken |
+| The notebook | Each theory has its own counts, and is ruled out by the first session that contradicts it, if any does. That's the session that `w` opens. In a closed case, a theory is called right exactly when its report would be accepted, and no key in the notebook changes the theories or the filter | Which theories a fresh session's page names |
+| The notebook is free | No key on the board or in the notebook costs a star or a test run, or changes a session | |
+| Predictions | The lab predicts for the filter, if it has a step, and for just the theories that fit. Each predicts a crash exactly when the script contains its steps | That the warning shows when it should |
+| Reports | The report that's shown and filed is the filter. Judging it always ends, and accepts it exactly when it means the same as the hidden sequence. A rejection opens a session that contradicts it, and that's one you already had if any will do | How long judging takes |
+| Test runs | An open case allows four, and nothing else uses one up. Running a script that isn't empty adds a session of just its actions, and opens it | |
+| Stars | There are three, less one for each rejection down to one, and none after giving up | |
+| No hints | The debrief is only shown once the case is closed. Until then, the case won't give its answer or call a theory right or wrong, and its stars and test runs follow from what you've seen. No screen peeks by making the case again, or by secretly trying a report, a test run or giving up | That nothing else on a screen gives a hint. The same keys are typed in two cases with the same sessions and different secrets, and the screens have to match, colors included |
 
 The screens are tested against a plain model of the game, on generated moves (src/board.tests). That no key makes a screen panic is only tested too. So is fairness: a simple detective that sees only what you see wins the first 40 cases of each level with its first report.
 
