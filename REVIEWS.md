@@ -36,3 +36,22 @@ These all follow NOTES.md. Each starts in senior case 8131, and "the three" are 
 - **Cases 0 to 9999 of all five levels,** through a throwaway caller. Every coincidence fits the playtests and is wrong, no step's evidence has all the steps in order, and the tests' detective wins every case with its first report.
 - **By hand:** nine theories on each screen, resizing down to 1 by 1 while discarding and bringing back, the debrief at legend, and going on from case 4294967295.
 - **The time that `k` takes,** on over 20 patterns of filter, of up to 320 pieces. Apart from the bug's, the slowest took 1.6 s, at 260 pieces.
+
+## 2027-01-09, at 3f97bb6
+A second review of the same code, which looked where the first didn't. I found no new bug. The one above is still there: the second `k` took 15 s at 73 pieces.
+
+### For the owner to decide
+None of these breaks SPEC.md or NOTES.md. They're numbered after the five above.
+
+6. **Leaving the lab loses the script.** In senior case 8131, type `h`, press `r`, and type `xtdhlbc`. Press Esc to look at a session or the notebook, which the lab can't show, and then `r` again. The script is back to `h`. Should the lab remember one that wasn't run?
+7. **A repeat costs as much as the first time, with no warning.** In senior case 8131, running `thl` twice uses two of the four test runs, though the answer can't change. Filing `h` twice costs two stars, and shows #01 both times. Should the game say that it has already answered?
+8. **The evidence for an order may also have the steps in the right order.** Give up tester case 43, whose answer is `bLpj`, and open "with 1 and 2 swapped". Session #02 has bell, potion and jump in order, on lines 3, 6 and 12. The lock on line 5 spoiled that attempt, but the page doesn't say so, and a player could think that the session should have crashed. NOTES.md allows this. Of cases 1 to 2000, it happens in none at intern, 2% at tester, 4% at senior, 11% at lead and 19% at legend. Should the page name the ban?
+9. **At legend, a doubled action gives away the repeated step.** A playtest has one action twice in a row in 1,182 of cases 1 to 2000, and it's always the action that is two of the steps. In case 2, `ff` in #04 and #63 favors the answer `tLhPfdSf` over the coincidence `tLhPcdSf`, though README.md says that only a test run can tell them apart. A player would have to notice the pattern over many cases. Is it a fair clue?
+
+### What I tried
+- **Session pages on the built game,** on 80 by 24, in 45 cases of all five levels. On 4,324 pages, with random filters that repeat steps and ban their own actions, the log, the marks, the spoiler and its sentence agreed with a model that tries every attempt. That includes marking the latest attempt, which isn't proved. All 342 pages of evidence in those cases marked the right actions, with the right numbers.
+- **Wrong reports that fit every session,** in 30 cases, with up to 11 in a case. Each of the 101 got a fresh session that disproves it, and a right report was accepted afterwards, with needless bans where I found such a spelling.
+- **750,000 more cases,** through a throwaway caller: numbers 10000 to 149999 of each level, and on to 199999 at lead. None panicked, no step's evidence has all the steps in order, and every coincidence fits the playtests. In intern cases 1 to 2000, no other filter of two steps and at most one ban fits.
+- **How easily `k` freezes.** On 5,489 random and repeating filters of 20 to 100 pieces, the second `k` always answered within about 20 ms. So the bug needs a pattern like the one above.
+- **A key held for a minute,** as 1,800 pieces, then run, reported and kept. Each answer took a second or less. With both a filter and a test run of that length, typing slows to 0.2 s a key.
+- **The terminal:** Ctrl-Z with a resize before `fg`, closing it, SIGHUP, SIGINT and SIGQUIT, piped output, NO_COLOR, three other values of TERM, 60 by 16, shrinking from 250 by 70, bytes that aren't UTF-8, Esc with a capital right behind it, keys typed under a dialog, and bad options.
