@@ -63,3 +63,39 @@ test "the briefing teaches u, and still fits without scrolling" {
   expect briefing.contains("Goose of Destiny") and briefing.contains("show this page, quit")
   expect player.press(down) == briefing
 }
+
+const too_long = "Not kept: a theory can have at most 40 steps and bans."
+const forty_pieces = "hBbCcDdFfGgHhJjLlMmPpSsTtBbCcDdFfGgHhJjl"
+
+test "k refuses a filter of 97 pieces, which can still be filed" {
+  var player = Player.new(:senior, 8131)
+  keys = "h" + "BbCcDdFfGgHhJjLlMmPpSsTt".repeat(4)
+  board = player.press(keys)
+  for _ in 0..2 { expect player.press("k").contains(too_long) }
+  expect player.app.notebook.theories().is_empty() and player.press("z") == board
+  expect player.app.filter.steps() == sequence_of(keys)
+  expect player.press("!\r")
+    .contains("Report rejected. This session doesn't have your steps, yet it crashed.")
+}
+
+test "a theory may have 40 pieces, counted as it would be kept" {
+  var player = Player.new(:senior, 8131)
+  twin = "Not kept: no session could tell this from theory 1."
+  expect player.press("{forty_pieces}k").contains("Kept as theory 1.")
+  expect player.press("k").contains(twin)
+  dangling = player.press("Bk")
+  expect dangling.contains("(no bell)") and dangling.contains(twin)
+  expect player.press("mk").contains(too_long)
+
+  // Nor does a ban count if it comes before the first step, or twice between the same two steps.
+  expect player.press("xShB{forty_pieces[1..]}k").contains(twin)
+  expect player.press("x{forty_pieces}bk").contains(too_long)
+}
+
+test "too many pieces is the reason after no step, and before a twin or a full notebook" {
+  var player = Player.with_three_theories()
+  expect player.press("x{forty_pieces}kxckxdkxfkxgkxhk").contains("Kept as theory 9.")
+  expect player.press("x{"S".repeat(41)}k").contains("no step")
+  expect player.press("x{forty_pieces[..39]}Llk").contains(too_long)
+  expect player.press("x{"b".repeat(41)}k").contains(too_long)
+}
