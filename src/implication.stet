@@ -10,10 +10,18 @@ import ./action { Action }
 import ./compare { are_equivalent }
 import ./sequence { Step, contains, has_reached, is_progress, spoils }
 
+// The work grows exponentially with the number of pieces, so a theory may only have this many.
+pub const most_pieces = 40
+
+pub fn is_short(steps: [Step]) -> Bool {
+  steps.size + steps.sum(step => step.without.size) <= most_pieces
+}
+
 // A session, and how far it has got with the second sequence.
 data Dodge { actions: List<Action>, progress: List<Bool> }
 
 pub fn mean_the_same(first: [Step], second: [Step]) -> Bool {
+  proved require is_short(first) and is_short(second)
   claim result == are_equivalent(first, second)
 
   implies(first, second) and implies(second, first)

@@ -3,7 +3,7 @@
 import ./action { Action }
 import ./case { Session, disproves }
 import ./compare { are_equivalent }
-import ./implication
+import ./implication { is_short }
 import ./sequence { Step, contains, matches }
 
 pub const capacity = 9
@@ -50,6 +50,11 @@ pub type Notebook {
   // The discards that aren't back yet, oldest first. They're shared, since every key copies this.
   pub readonly discarded: List<Frozen<Theory>> = [],
 }
+  // No theory is too long to compare, whether it's kept or waiting to come back.
+  claim every slot in @slots {
+    if slot is some(steps) { is_short(steps) }
+  }
+  claim every theory in @discarded { is_short(theory.steps) }
   // Nothing else adds a discard, changes one or uses one up.
   claim every method except [discard, bring_back] { @discarded == old @discarded }
 
