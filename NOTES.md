@@ -31,7 +31,7 @@
 - A rejection shows a session that's already in the case if one disproves the report. Otherwise the developers add a fresh one, which costs no test run.
 - Test runs and fresh rebuttals join the lists and the counts. Lists show the newest session first.
 - The page of a session that lacks the steps marks the longest opening part of them that it has, bans included. If the next step's action follows such an attempt, it marks the latest of those attempts and the first banned action after it, and says which step that spoiled. Otherwise it marks the latest attempt and says that the next step never follows, or that step 1 never comes. A row in a list marks only a whole match.
-- A theory is the filter, less any ban in parentheses or repeated between the same two steps, under the lowest free number from 1 to 9. Keeping one is refused, for the first reason that applies, if the filter has no step, if no possible session could tell it from a kept theory, or if nine are kept. The answer shows until the next key.
+- A theory is the filter, less any ban in parentheses or repeated between the same two steps, under the lowest free number from 1 to 9. Keeping one is refused, for the first reason that applies, if the filter has no step, if the theory would have over 40 pieces, if no possible session could tell it from a kept theory, or if nine are kept. The answer shows until the next key.
 - Loading a theory replaces the filter, with the cursor at the end. A free number does nothing.
 - The notebook opens on its first theory. A theory is ruled out by the lowest-numbered session that has its steps and ran clean, or lacks them and crashed, and test runs and rebuttals count. Discarding one doesn't ask first.
 - In an open case's notebook, even an empty one, `u` brings back the latest discard that isn't back yet, as far back as the start of the case, and chooses its row. If there's none, or nine theories are kept, it says so and changes nothing. The answer shows until the next key.

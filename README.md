@@ -25,7 +25,7 @@ Type `hSm` for "mount a horse, and later open the map, with no save in between".
 | `!` | Files the filter as your report. A rejection costs a star |
 | `n`, `?`, `q` | Give up the case, show the briefing, quit |
 
-Keep the rivals in the notebook, which holds nine. As you write a script, the lab shows what each one that still fits predicts, so you can pick a run that tells them apart. A session that lacks your steps is marked as far as it gets, with what stopped it.
+Keep the rivals in the notebook, which holds nine. A theory can have at most 40 steps and bans, but a filter, a script or a report can have any number. As you write a script, the lab shows what each one that still fits predicts, so you can pick a run that tells them apart. A session that lacks your steps is marked as far as it gets, with what stopped it.
 
 ## How sure it is
 The proofs cover every level and case number, and filters, scripts and sessions of any length. `stet prove --list-claims` lists them. Two gaps apply to the whole table:
@@ -46,7 +46,7 @@ A *piece* is a step or a ban. Two sequences *mean the same* if no possible sessi
 | Counts | The two bars count just the crashed and the clean sessions that contain the filter | The advice below them |
 | Lists | Each list has just the sessions that belong on it, once each and newest first. Its size agrees with the counts | The numbers on the tabs, and which actions a row marks |
 | Marks | A session's page marks an attempt that gets furthest through the filter or the theory. If a ban stopped the next step, it marks the first banned action after that attempt, and otherwise none | That it's the latest such attempt |
-| Keeping a theory | It's refused exactly when there's no step, a kept theory means the same, or nine are kept, for the first of those reasons. Otherwise it takes the lowest free number | That `k` keeps the filter, and that comparing two theories ends. On some of over 70 pieces it's known to freeze the game (REVIEWS.md) |
+| Keeping a theory | It's refused exactly when there's no step, there are over 40 pieces, a kept theory means the same, or nine are kept, for the first of those reasons. Otherwise it takes the lowest free number | That `k` keeps the filter, and that comparing two theories ends |
 | Kept theories | No key changes a kept theory or its number, except Backspace or Delete in the notebook, or starting the next case. Discarding removes just the chosen theory, and remembers it once, with its number and steps | That a digit or Enter loads the right theory |
 | Bringing one back | Only `u` in an open case's notebook brings one back. It's the latest discard, with just its steps and bans, and it comes back once, with its row chosen. It gets its old number if that's free, and never replaces or moves a kept theory. It's refused exactly when there's no discard or nine are kept, and then the notebook doesn't change. Bringing it back leaves the filter alone | Which number it gets if its own is taken |
 | The notebook | Each theory has its own counts, and is ruled out by the first session that contradicts it, if any does. That's the session that `w` opens. In a closed case, a theory is called right exactly when its report would be accepted, and no key in the notebook changes the theories or the filter | Which theories a fresh session's page names |

@@ -5,6 +5,7 @@ import ./app { App }
 import ./browse { Count, Shelf, Tally }
 import ./case { Session }
 import ./draft
+import ./implication { most_pieces }
 import ./notebook { Keeping }
 import ./sequence { Step }
 import ./widgets { line, muted, run }
@@ -93,6 +94,7 @@ fn answer(keeping: Keeping) -> Text {
   match keeping {
     :kept(number) => "Kept as theory {number}."
     :no_step => "Not kept: the filter has no step."
+    :too_long => "Not kept: a theory can have at most {most_pieces} steps and bans."
     :same_as(number) => "Not kept: no session could tell this from theory {number}."
     :full => "Not kept: the notebook is full."
   }

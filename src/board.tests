@@ -103,6 +103,10 @@ fn Model.ruled_out_by(self, number: Int) -> Size? {
 
 fn Model.fitting(self) -> List<Int> { @numbers().filter(number => @ruled_out_by(number) is none) }
 
+fn Model.twin_of(self, steps: [Step]) -> Int? {
+  @numbers().first_where(number => compare.find_disagreement(@theories[number], steps) is none)
+}
+
 // A theory's two rows in the notebook.
 fn Model.entry(self, number: Int) -> List<Text> {
   steps = @theories[number]
@@ -250,11 +254,11 @@ fn expect_news(page: Str, model: Model, fitted: [Int]) {
 
 fn keep(edit player: Player, edit model: Model) {
   (filter, board) = (Draft.new(tokens_of(model.filter())).steps(), player.press("k"))
-  twin = model.numbers()
-    .first_where(number => compare.find_disagreement(model.theories[number], filter) is none)
   if filter.is_empty() {
     expect board.contains("has no step")
-  } else if twin is some(number) {
+  } else if keys_of(filter).size > 40 {
+    expect board.contains("at most 40 steps and bans")
+  } else if model.twin_of(filter) is some(number) {
     expect board.contains("could tell this from theory {number}.")
   } else if [1, 2, 3, 4, 5, 6, 7, 8, 9].first_where(number => not model.theories.has(number))
       is some(free) {

@@ -13,7 +13,7 @@ import ./sequence { Step, contains, has_reached, is_progress, spoils }
 // The work grows exponentially with the number of pieces, so a theory may only have this many.
 pub const most_pieces = 40
 
-pub fn is_short(steps: [Step]) -> Bool {
+pub spec fn is_short(steps: [Step]) -> Bool {
   steps.size + steps.sum(step => step.without.size) <= most_pieces
 }
 

@@ -3,7 +3,7 @@
 import ./action { Action }
 import ./case { Session, disproves }
 import ./compare { are_equivalent }
-import ./implication { is_short }
+import ./implication { is_short, most_pieces }
 import ./sequence { Step, contains, matches }
 
 pub const capacity = 9
@@ -39,7 +39,7 @@ pub fn cannot_tell_apart(rivals: [Theory], script: [Action]) -> Bool {
 }
 
 // What came of asking to keep a theory. All but the first are refusals.
-pub type Keeping = kept(Number) | no_step | same_as(Number) | full
+pub type Keeping = kept(Number) | no_step | too_long | same_as(Number) | full
 
 // What came of asking for a discarded theory. It had the number `was` when it was discarded.
 pub type Recall = back(number: Number, was: Number) | none_discarded | full
@@ -108,8 +108,9 @@ pub fn Notebook.first_ruled_out_by(self, sessions: [Session], index: Size) -> Li
 pub fn Notebook.keep(edit self, steps: [Step]) -> Keeping {
   // A refusal gives the first reason that applies, and a new theory takes the lowest free number.
   claim (result is :no_step) == steps.is_empty()
+  claim (result is :too_long) == (steps.size + steps.sum(step => step.without.size) > 40)
   claim match result {
-    :no_step => true
+    :no_step | :too_long => true
     :same_as(number) => (old self).has_twin(number, steps)
     :full => every number: Number {
       (old self).get(number) is not none and not (old self).has_twin(number, steps)
@@ -130,6 +131,7 @@ pub fn Notebook.keep(edit self, steps: [Step]) -> Keeping {
   }
 
   if steps.is_empty() { return :no_step }
+  if steps.sum(step => 1 + step.without.size) > most_pieces { return :too_long }
   for theory in @theories() {
     if implication.mean_the_same(theory.steps, steps) { return :same_as(theory.number) }
   }

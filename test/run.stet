@@ -1,6 +1,6 @@
 // Types into the built program, PROGRAM, on a terminal of its own, and checks what it draws.
-// It plays a random case, with a filter, a notebook, a test run and a report far longer than any
-// real ones.
+// It plays a random case, with the longest theories, and with a filter, a test run and a report far
+// longer than any real ones.
 import exec
 import net
 import settings
@@ -34,15 +34,8 @@ fn main() {
   terminal.add("hSm".bytes)
   wait_for(terminal, edit screen, "no save   map")
 
-  // Typing goes in batches, since the program stops reading while nobody reads what it draws.
-  for _ in 0..10 {
-    terminal.add(("bCdFg".repeat(20) + "?").bytes)
-    wait_for(terminal, edit screen, "Briefing")
-    terminal.add("\r".bytes)
-    wait_for(terminal, edit screen, "misses 24 crashes")
-  }
-
   // Each theory is a step longer than the last, and the tenth is the ninth with a needless ban.
+  terminal.add(("bCdFg".repeat(5) + "Cd").bytes)
   for _ in 0..9 {
     terminal.add("bk?".bytes)
     wait_for(terminal, edit screen, "Briefing")
@@ -62,7 +55,19 @@ fn main() {
   wait_for(terminal, edit screen, "nothing to bring back")
   terminal.add("w".bytes)
   wait_for(terminal, edit screen, "Theory 1 is ruled out")
-  terminal.add("\r\r9r\r".bytes)
+  terminal.add("\r\r9".bytes)
+
+  // Typing goes in batches, since the program stops reading while nobody reads what it draws.
+  for _ in 0..10 {
+    terminal.add(("bCdFg".repeat(20) + "?").bytes)
+    wait_for(terminal, edit screen, "Briefing")
+    terminal.add("\r".bytes)
+    wait_for(terminal, edit screen, "misses 24 crashes")
+  }
+
+  terminal.add("k".bytes)
+  wait_for(terminal, edit screen, "at most 40 steps and bans")
+  terminal.add("r\r".bytes)
   wait_for(terminal, edit screen, "Session #73")
   terminal.add("\r!\r".bytes)
   wait_for(terminal, edit screen, "Report rejected")
