@@ -1,4 +1,5 @@
 // Times k in the built program, which has to answer within a second whatever the notebook holds.
+import random
 import ./terminal { Game }
 
 fn keep(edit game: Game, keys: Str, answer: Str) {
@@ -6,7 +7,6 @@ fn keep(edit game: Game, keys: Str, answer: Str) {
   start = Clock.monotonic()
   game.press("k", until: answer)
   time = Clock.monotonic() - start
-  Console.print("{time} {keys}")
   if time > 1s { panic("k took {time} on {keys}") }
 }
 
@@ -16,6 +16,28 @@ fn compare_with_nine(edit game: Game, theories: [Text], filter: Str) {
   keep(edit game, filter, "the notebook is full")
   game.press("o" + "\x7f".repeat(9), until: "The notebook is empty")
   game.press("\x1b", until: "Sessions")
+}
+
+fn drawn(count: Size, letters: Str, edit rng: random.Rng) -> Text {
+  List.filled_by(count, _ => "{Char(letters[rng.below(letters.size)])}").join("")
+}
+
+// Comparing is slow when a session can have many attempts at once, none better than another. That
+// takes few actions, and a long run of steps that each ban their own.
+fn compare_drawn_theories(edit game: Game, edit rng: random.Rng) {
+  run = rng.between(10, 15)
+  steps = "c".repeat(run) + drawn(18 - run, "bcd", edit rng)
+  filter = "b" + steps.char_list().map(key => "{key.upper_ascii()}{key}").join("") + "Gbb"
+
+  // The theories have the filter's steps with other bans, or else any steps.
+  has_its_steps = rng.chance(0.5)
+  theories = "DFGHJLMPS".char_list().map(ban => if has_its_steps {
+    "b{ban}" + steps.char_list().map(key => "{key}{drawn(1, "BCGG", edit rng)}").join("") + "bb"
+  } else {
+    "b{ban}" + drawn(38, "bccd", edit rng)
+  })
+
+  compare_with_nine(edit game, theories, filter)
 }
 
 fn main() {
@@ -32,5 +54,8 @@ fn main() {
     "DFGHJLMPS".char_list().map(ban => "b{ban}cGccCcccccccGHccDcBbGcFGbGScGbGbGb"),
     "bCcCcCcCcCcCcCcCcCcCcCcCcCcBbCcBbCcBbGbb",
   )
+
+  var rng = random.new(1)
+  for _ in 0..8 { compare_drawn_theories(edit game, edit rng) }
   game.quit("q\r")
 }
