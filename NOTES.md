@@ -18,6 +18,7 @@
 11. The notebook costs no star or test run, and while the case is open it gives no hint beyond what the sessions show.
 12. A theory comes back with just the steps and bans that it had when I discarded it, and only once for each discard.
 13. Bringing one back costs no star or test run, and leaves the filter and the sessions as they are.
+14. `k` answers within a second, whatever the filter and the notebook hold.
 
 ## Other rules
 - The game limps on to the end of a session before it crashes, so the last line of a log doesn't give the last step away.

@@ -46,7 +46,7 @@ A *piece* is a step or a ban. Two sequences *mean the same* if no possible sessi
 | Counts | The two bars count just the crashed and the clean sessions that contain the filter | The advice below them |
 | Lists | Each list has just the sessions that belong on it, once each and newest first. Its size agrees with the counts | The numbers on the tabs, and which actions a row marks |
 | Marks | A session's page marks an attempt that gets furthest through the filter or the theory. If a ban stopped the next step, it marks the first banned action after that attempt, and otherwise none | That it's the latest such attempt |
-| Keeping a theory | It's refused exactly when there's no step, there are over 40 pieces, a kept theory means the same, or nine are kept, for the first of those reasons. Otherwise it takes the lowest free number | That `k` keeps the filter, and that comparing two theories ends |
+| Keeping a theory | It's refused exactly when there's no step, there are over 40 pieces, a kept theory means the same, or nine are kept, for the first of those reasons. Otherwise it takes the lowest free number | That `k` keeps the filter, and that it answers within a second, which is timed on the slowest notebooks that a long search found (test/keeping.stet) |
 | Kept theories | No key changes a kept theory or its number, except Backspace or Delete in the notebook, or starting the next case. Discarding removes just the chosen theory, and remembers it once, with its number and steps | That a digit or Enter loads the right theory |
 | Bringing one back | Only `u` in an open case's notebook brings one back. It's the latest discard, with just its steps and bans, and it comes back once, with its row chosen. It gets its old number if that's free, and never replaces or moves a kept theory. It's refused exactly when there's no discard or nine are kept, and then the notebook doesn't change. Bringing it back leaves the filter alone | Which number it gets if its own is taken |
 | The notebook | Each theory has its own counts, and is ruled out by the first session that contradicts it, if any does. That's the session that `w` opens. In a closed case, a theory is called right exactly when its report would be accepted, and no key in the notebook changes the theories or the filter | Which theories a fresh session's page names |
@@ -67,7 +67,7 @@ The screens are tested against a plain model of the game, on generated moves (sr
 | In src/ | What it has |
 |-|-|
 | action, sequence, attempt, parts | Actions, matching, how far a session gets, and the parts of a sequence |
-| compare, implication | Telling a report from the bug, and one theory from another |
+| compare, implication, progress_bits | Telling a report from the bug, and one theory from another |
 | mystery, noise, story | Inventing a bug and its playtests, and their words |
 | case, browse, notebook, draft, app | The rules of a case, the counts and lists, the theories, the line editor, and the interface's state |
 | view, board, reader, theories, lab, dialogs, debrief, help, widgets | The screens and their keys |

@@ -3,12 +3,14 @@
 // and on longer ones it never comes back.
 //
 // This one follows the first sequence a step at a time, and tries to dodge the second. It drops any
-// session that has got at least as far with the second, in every way, as one that it has kept.
+// session that has got at least as far with the second, in every way, as one that it has kept. That
+// can still leave thousands, so each has to be cheap.
 part implication_proof
 
 import ./action { Action }
 import ./compare { are_equivalent }
-import ./sequence { Step, contains, has_reached, is_progress, spoils }
+import ./progress_bits { Masks, is_progress, is_safe }
+import ./sequence { Step, contains, has_reached, matches, spoils }
 
 // The work grows exponentially with the number of pieces, so a theory may only have this many.
 pub const most_pieces = 40
@@ -17,117 +19,136 @@ pub spec fn is_short(steps: [Step]) -> Bool {
   steps.size + steps.sum(step => step.without.size) <= most_pieces
 }
 
-// A session, and how far it has got with the second sequence.
-data Dodge { actions: List<Action>, progress: List<Bool> }
+// A session, and how far it has got with the second sequence. An attempt that nothing can spoil is
+// worth all the shorter ones, so `reach` is the progress with those added.
+data Dodge { actions: List<Action>, progress: u64, reach: u64 }
 
 pub fn mean_the_same(first: [Step], second: [Step]) -> Bool {
   proved require is_short(first) and is_short(second)
   claim result == are_equivalent(first, second)
 
+  // The search is slowest when the steps differ, but then just playing them shows a difference.
+  for steps in [first, second] {
+    bare = steps.map(step => step.action)
+    if matches(first, bare) != matches(second, bare) { return false }
+  }
+
   implies(first, second) and implies(second, first)
 }
 
 fn implies(first: [Step], second: [Step]) -> Bool {
+  proved require second.size <= most_pieces
   claim result == every actions: [Action] {
     if contains(actions, first) { contains(actions, second) }
   }
 
-  start: List<Dodge> = [Dodge { actions: [], progress: sequence.start(second) }]
-  var dodges = wander(start, 0, first, second)
+  masks = Masks.of(second)
+  start: List<Dodge> = [Dodge { actions: [], progress: 1, reach: 1 }]
+  var dodges = wander(start, 0, first, second, masks)
   proof the_start_is_covered(start[0], dodges, first, second)
   for done, step in first {
     invariant every dodge in dodges { is_real(dodge, done, first, second) }
     invariant covers_all(dodges, done, first, second)
 
-    arrivals = dodges.map(dodge => dodge.followed_by(step.action, second))
-    next = wander(arrivals, done + 1, first, second)
+    arrivals = dodges.map(dodge => dodge.followed_by(step.action, second, masks))
+    next = wander(arrivals, done + 1, first, second, masks)
     proof the_next_step_is_covered(dodges, arrivals, next, done, first, second)
     dodges = next
   }
 
   proof the_last_dodges_decide(dodges, first, second)
-  dodges.all(dodge => dodge.progress[second.size])
+  dodges.all(dodge => ((dodge.progress >> second.size) & 1) == 1)
 }
 
 // Returns the best dodges that go on from these, with `done` steps of the first sequence behind
 // them and its next step still allowed.
-fn wander(starts: [Dodge], done: Size, first: [Step], second: [Step]) -> List<Dodge> {
+fn wander(starts: [Dodge], done: Size, first: [Step], second: [Step], masks: Masks) -> List<Dodge> {
+  proved require masks.are_for(second)
   proved require every dodge in starts { is_real(dodge, done, first, second) }
   claim every dodge in result { is_real(dodge, done, first, second) }
   claim every dodge in starts { covers(result, dodge.actions, second) }
   claim is_closed(result, result, done, first, second)
 
-  var kept = List<Dodge>(), pending = copy starts
+  var kept = List<Dodge>(), pending = Heap.of(copy starts, reaches_less)
 
   // The one that has got least far goes first, since it makes the most others needless.
-  while pending.find_min_by(dodge => dodge.progress.reversed()) is some(best) {
+  while not pending.is_empty() {
     invariant every dodge in kept { is_real(dodge, done, first, second) }
-    invariant every dodge in pending { is_real(dodge, done, first, second) }
-    invariant every dodge in starts {
-      covers(kept, dodge.actions, second) or covers(pending, dodge.actions, second)
-    }
+    invariant every dodge in pending.items() { is_real(dodge, done, first, second) }
+    invariant are_covered(starts, kept, pending.items(), second)
+    invariant is_closed(kept, pending.items(), done, first, second)
 
-    invariant is_closed(kept, pending, done, first, second)
-
-    spec (was_kept, was_pending) = (kept, pending)
-    dodge = pending.remove(best)
-    if not kept.any(other => other.is_as_good_as(dodge, second)) {
-      pending += dodge.successors(done, first, second)
+    spec (was_kept, was_pending) = (kept, pending.items())
+    dodge = pending.pop(reaches_less) else panic("one is pending")
+    spec (next, rest) = (dodge, pending.items())
+    if kept.any(other => other.is_as_good_as(dodge, second)) {
+      proof dropping_loses_nothing(next, was_pending, rest, kept, starts, done, first, second)
+    } else {
+      successors = dodge.successors(done, first, second, masks)
+      push_all(edit pending, successors)
       kept.push(dodge)
-    }
-
-    prove every actions: [Action] {
-      if covers(was_kept, actions, second) or covers(was_pending, actions, second) {
-        covers(kept, actions, second) or covers(pending, actions, second)
-      }
+      proof keeping_loses_nothing(
+        next,
+        was_pending,
+        rest,
+        successors,
+        pending.items(),
+        was_kept,
+        starts,
+        done,
+        first,
+        second,
+      )
     }
   }
 
   kept
 }
 
-fn Dodge.successors(self, done: Size, first: [Step], second: [Step]) -> List<Dodge> {
-  proved require is_real(self, done, first, second)
-  claim every next in result { is_real(next, done, first, second) }
-  claim every action: Action {
-    spoils(action, first, done) or covers(result, @actions + [action], second)
+fn reaches_less(one: Dodge, other: Dodge) -> Bool { one.reach < other.reach }
+
+fn push_all(edit pending: Heap<Dodge>, dodges: [Dodge]) {
+  claim is_permutation(pending.items(), (old pending).items() + dodges)
+
+  for at, dodge in dodges {
+    invariant is_permutation(pending.items(), (old pending).items() + dodges[..at])
+
+    pending.push(dodge, reaches_less)
   }
+}
+
+// Returns what the dodge may do next, less what does it no good.
+fn Dodge.successors(self, done: Size, first: [Step], second: [Step], masks: Masks) -> List<Dodge> {
+  proved require masks.are_for(second) and is_real(self, done, first, second)
+  claim every next in result { is_real(next, done, first, second) }
+  claim every action: Action { is_followed(self, action, result, done, first, second) }
 
   var successors = List<Dodge>()
   for tried, action in Action.all {
     invariant every at in 0..tried {
-      spoils(Action.all[at], first, done)
-        or any next in successors { next.actions == @actions + [Action.all[at]] }
+      is_followed(self, Action.all[at], successors, done, first, second)
     }
 
     is_banned = 0 < done < first.size and first[done].without.has(action)
-    if not is_banned { successors.push(@followed_by(action, second)) }
+    next = @followed_by(action, second, masks)
+    if not is_banned and not @is_as_good_as(next, second) { successors.push(next) }
   }
 
   successors
 }
 
-fn Dodge.followed_by(self, action: Action, second: [Step]) -> Dodge {
-  proved require is_progress(@progress, second, @actions)
-  claim result.actions == @actions + [action]
-    and is_progress(result.progress, second, result.actions)
+fn Dodge.followed_by(self, action: Action, second: [Step], masks: Masks) -> Dodge {
+  proved require masks.are_for(second) and is_accurate(self, second)
+  claim result.actions == @actions + [action] and is_accurate(result, second)
 
-  Dodge { actions: @actions + [action], progress: sequence.advance(@progress, second, action) }
+  progress = masks.advance(@progress, action)
+  reach = progress | progress_bits.filled_below(progress & masks.safe)
+  Dodge { actions: @actions + [action], progress, reach }
 }
 
 fn Dodge.is_as_good_as(self, other: Dodge, second: [Step]) -> Bool {
-  proved require is_progress(@progress, second, @actions)
-    and is_progress(other.progress, second, other.actions)
+  proved require is_accurate(self, second) and is_accurate(other, second)
   claim if result { is_behind(@actions, other.actions, second) }
 
-  for done, is_live in reverse @progress {
-    // An attempt that nothing can spoil is worth all the shorter ones.
-    if other.progress[done] and (done == second.size or second[done].without.is_empty()) {
-      return true
-    }
-
-    if is_live and not other.progress[done] { return false }
-  }
-
-  true
+  progress_bits.is_subset(@reach, other.reach)
 }

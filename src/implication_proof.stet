@@ -3,7 +3,16 @@ part of implication
 
 // The dodge's session has `done` steps of the first sequence, and its progress is accurate.
 spec fn is_real(dodge: Dodge, done: Int, first: [Step], second: [Step]) -> Bool {
-  has_reached(done, first, dodge.actions) and is_progress(dodge.progress, second, dodge.actions)
+  has_reached(done, first, dodge.actions) and is_accurate(dodge, second)
+}
+
+spec fn is_accurate(dodge: Dodge, second: [Step]) -> Bool {
+  opaque
+
+  second.size < 64 and is_progress(dodge.progress, second, dodge.actions) and every done in 0..64 {
+    has_bit(dodge.reach, done)
+      == (has_reached(done, second, dodge.actions) or is_safely_past(done, second, dodge.actions))
+  }
 }
 
 // For each attempt in one session, the other has one as long, or a longer one that can't be
@@ -18,9 +27,7 @@ spec fn is_behind(one: [Action], other: [Action], steps: [Step]) -> Bool {
 
 spec fn is_safely_past(done: Int, steps: [Step], actions: [Action]) -> Bool {
   any later in 0..=steps.size {
-    later > done
-      and has_reached(later, steps, actions)
-      and (later == steps.size or steps[later].without.is_empty())
+    later > done and has_reached(later, steps, actions) and is_safe(later, steps)
   }
 }
 
@@ -32,6 +39,22 @@ spec fn covers_all(dodges: [Dodge], done: Int, first: [Step], second: [Step]) ->
   every actions: [Action] {
     if has_reached(done, first, actions) { covers(dodges, actions, second) }
   }
+}
+
+// The action is banned, or does the dodge no good, or else these cover what it leads to.
+spec fn is_followed(
+  dodge: Dodge,
+  action: Action,
+  successors: [Dodge],
+  done: Int,
+  first: [Step],
+  second: [Step],
+) -> Bool {
+  opaque
+
+  spoils(action, first, done)
+    or is_behind(dodge.actions, dodge.actions + [action], second)
+    or covers(successors, dodge.actions + [action], second)
 }
 
 // Whatever a kept dodge may do next is covered, by those or by one that's pending.
@@ -139,19 +162,74 @@ proof fn a_session_is_covered(
 }
 
 proof fn the_last_dodges_decide(dodges: [Dodge], first: [Step], second: [Step]) {
-  require every dodge in dodges { is_real(dodge, first.size, first, second) }
+  require every dodge in dodges { has_reached(first.size, first, dodge.actions) }
   require covers_all(dodges, first.size, first, second)
-  claim (every dodge in dodges { dodge.progress[second.size] }) == every actions: [Action] {
-    if contains(actions, first) { contains(actions, second) }
-  }
+  claim (every dodge in dodges { has_reached(second.size, second, dodge.actions) })
+    == every actions: [Action] {
+      if contains(actions, first) { contains(actions, second) }
+    }
 
-  prove every actions: [Action] {
-    has_reached(first.size, first, actions) == contains(actions, first)
-      and has_reached(second.size, second, actions) == contains(actions, second)
+  finishing_is_always_containing(first)
+
+  // The same goes for the second, which a dodge's last bit of progress stands for.
+  finishing_is_always_containing(second)
+}
+
+proof fn finishing_is_always_containing(steps: [Step]) {
+  claim every actions: [Action] {
+    has_reached(steps.size, steps, actions) == contains(actions, steps)
   } by {
-    sequence.finishing_is_containing(first, actions)
-
-    // The same goes for the second, which a dodge's last item of progress stands for.
-    sequence.finishing_is_containing(second, actions)
+    sequence.finishing_is_containing(steps, actions)
   }
+}
+
+spec fn are_covered(dodges: [Dodge], kept: [Dodge], pending: [Dodge], second: [Step]) -> Bool {
+  every dodge in dodges {
+    covers(kept, dodge.actions, second) or covers(pending, dodge.actions, second)
+  }
+}
+
+// `rest` is what was pending, less the dodge that `wander` has taken out.
+proof fn dropping_loses_nothing(
+  dodge: Dodge,
+  pending: [Dodge],
+  rest: [Dodge],
+  kept: [Dodge],
+  starts: [Dodge],
+  done: Size,
+  first: [Step],
+  second: [Step],
+) {
+  require is_permutation(rest + [dodge], pending) and covers(kept, dodge.actions, second)
+  require are_covered(starts, kept, pending, second)
+    and is_closed(kept, pending, done, first, second)
+  claim are_covered(starts, kept, rest, second) and is_closed(kept, rest, done, first, second)
+
+  permutation_has_same_items(rest + [dodge], pending)
+  prove every other in pending { other == dodge or rest.has(other) }
+}
+
+proof fn keeping_loses_nothing(
+  dodge: Dodge,
+  pending: [Dodge],
+  rest: [Dodge],
+  successors: [Dodge],
+  after: [Dodge],
+  kept: [Dodge],
+  starts: [Dodge],
+  done: Size,
+  first: [Step],
+  second: [Step],
+) {
+  require is_permutation(rest + [dodge], pending) and is_permutation(after, rest + successors)
+  require every action: Action { is_followed(dodge, action, successors, done, first, second) }
+  require are_covered(starts, kept, pending, second)
+    and is_closed(kept, pending, done, first, second)
+  claim are_covered(starts, kept + [dodge], after, second)
+    and is_closed(kept + [dodge], after, done, first, second)
+
+  permutation_has_same_items(rest + [dodge], pending)
+  permutation_has_same_items(after, rest + successors)
+  prove every other in pending { other == dodge or after.has(other) }
+  prove every other in successors { after.has(other) }
 }
