@@ -254,7 +254,7 @@ test "the last free number goes to the latest discard, and then the notebook is 
     .contains("Theory 2 is back.")
   expect kept(player)[..2] == ["1 b", "2 tJhGl"]
   before = copy player.app
-  expect player.press("u").contains("The notebook is full, so nothing can be brought back.")
+  expect player.press("u").contains(refusal)
   expect player.app.notebook == before.notebook and player.app.chosen == before.chosen
 }
 
@@ -262,4 +262,55 @@ test "a theory comes back even if one that means the same was kept since" {
   var player = Player.with_three_theories()
   _ = player.press("o{backspace}{backspace}{escape}xtTDhGlkou")
   expect kept(player) == ["1 tTDhGl", "2 tDhGl", "3 tJh"]
+}
+
+const refusal = "The notebook is full. Discard one to make room, and press u again."
+
+// The notebook is open and full, and u has just refused to bring back "tJhGl", which was theory 1.
+fn refused() -> Player {
+  var player = Player.with_three_theories()
+  _ = player.press("o{backspace.repeat(3)}{escape}xbkxckxdkxfkxgkxhkxjko")
+  expect player.press("u").contains("Theory 8 is back.")
+  expect player.press("u").contains("Theory 9 is back.")
+  expect kept(player)[7..] == ["8 tJh", "9 tDhGl"] and player.press("u").contains(refusal)
+  player
+}
+
+const to_first_row = up.repeat(8)
+
+test "a discard after a refusal makes room for the theory that was refused" {
+  var player = refused()
+  rows = rows_of(player.press(each("", "u") + "{to_first_row}{backspace}u"))
+  expect rows.last() == "Theory 1 is back." and kept(player)[0] == "1 tJhGl"
+  expect rows[1].ends_with("fits")
+}
+
+test "the theory that made room comes back in its turn, and a later discard goes to the front" {
+  var player = refused()
+  expect player.press("{to_first_row}{backspace}uu").contains(refusal)
+  expect player.press("{down}{backspace}u").contains("Theory 2 is back. It was theory 1,")
+  expect player.press("{down}{backspace}u").contains("Theory 3 is back.")
+  expect kept(player)[..3] == ["1 tJhGl", "2 b", "3 d"] and player.press("u").contains(refusal)
+  expect player.app.notebook.discarded.map(each => keys_of(each.steps)) == ["c"]
+}
+
+test "only the first discard after a refusal goes to the back" {
+  var player = refused()
+  _ = player.press("{to_first_row}{backspace}{backspace}u")
+  expect kept(player)[0] == "2 c"
+  _ = player.press("u")
+  expect kept(player)[0] == "1 tJhGl"
+}
+
+test "leaving the notebook forgets the refusal" {
+  var player = refused()
+  expect player.press(each(escape, "\r") + "o{backspace}u").contains("Theory 1 is back.")
+  expect kept(player)[0] == "1 b"
+}
+
+test "reading why a theory is ruled out isn't leaving the notebook" {
+  var player = refused()
+  expect player.press("{to_first_row}w").contains("Theory 1 is ruled out.")
+  _ = player.press("{escape}{backspace}u")
+  expect kept(player)[0] == "1 tJhGl"
 }
