@@ -314,3 +314,55 @@ test "reading why a theory is ruled out isn't leaving the notebook" {
   _ = player.press("{escape}{backspace}u")
   expect kept(player)[0] == "1 tJhGl"
 }
+
+type Visit = keep_new | discard(row: u8) | undo | reopen
+
+fn kept_keys(player: Player) -> List<Text> {
+  player.app.notebook.theories().map(each => keys_of(each.steps))
+}
+
+fn discard_row(edit player: Player, row: u8) {
+  _ = player.press(to_first_row + down.repeat(row % 9) + backspace)
+}
+
+// Presses u, and returns the theory that this added to the notebook, if it did.
+fn undo(edit player: Player) -> Text? {
+  before = kept_keys(player)
+  _ = player.press("u")
+  kept_keys(player).first_where(keys => not before.has(keys))
+}
+
+// It knows nothing of the order that the discards wait in, and just does what a refusal says.
+test "every discard can be got back once, whatever came before and whichever makes room" (
+  visits: List<Visit>,
+  row: u8,
+) {
+  set_time_limit(120s)
+  var player = Player.with_nine_rivals()
+  var ever_kept = kept_keys(player)
+  _ = player.press("o")
+  for at, visit in visits.first_items(24) {
+    match visit {
+      :keep_new => {
+        keys = "{"bcdf"[at % 4..at % 4 + 1]}{"h".repeat(at / 4)}"
+        if player.press("{escape}x{keys}k").contains("Kept as") { ever_kept.push(keys) }
+        _ = player.press("o")
+      }
+      :discard(choice) => discard_row(edit player, choice)
+      :undo => _ = undo(edit player)
+      :reopen => _ = player.press("{escape}o")
+    }
+  }
+
+  gone = ever_kept.filter(keys => not kept_keys(player).has(keys))
+  var back = List<Text>()
+  for _ in gone {
+    back.push(undo(edit player) else {
+      discard_row(edit player, row)
+      undo(edit player) else panic("making room didn't help")
+    })
+  }
+
+  expect back.sorted() == gone.sorted()
+  expect player.app.notebook.discarded.size == ever_kept.size - kept_keys(player).size
+}
