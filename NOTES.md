@@ -1,8 +1,7 @@
 # Notes
 
 ## Open questions about the spec
-- What should `u` do when a newer theory has taken the old number? `k` reuses a free number at once, and rule 10 lets nothing move or replace the newer one. For now the theory comes back under another number, and the notebook says which. Refusing would lose it for good, since discarding the newer one only makes that the next to come back. With nine kept, nothing comes back.
-- Should `u` bring back a theory that means the same as one that I've kept since? For now it does, though `k` would refuse it, so the notebook can hold both.
+- Does `w` count as leaving the notebook, after `u` has been refused? For now it doesn't, since Esc comes back to the same row, and a player may well check a theory before discarding it to make room. Esc and Enter in the notebook do leave it.
 
 ## Rules that must always hold
 1. A session crashes exactly when it contains the hidden sequence, whether it came with the case, from a test run or with a rejected report.
@@ -16,7 +15,7 @@
 9. The notebook tells the truth: a theory is ruled out exactly when a session of the case contradicts it, and predicts a crash exactly when the script contains it.
 10. A theory keeps its steps and its number until I discard it or start the next case.
 11. The notebook costs no star or test run, and while the case is open it gives no hint beyond what the sessions show.
-12. A theory comes back with just the steps and bans that it had when I discarded it, and only once for each discard.
+12. While a case is open, I can get back any theory that I discarded in it, with just the steps and bans that it had, and only once for each discard.
 13. Bringing one back costs no star or test run, and leaves the filter and the sessions as they are.
 14. `k` answers within a second, whatever the filter and the notebook hold.
 
@@ -28,15 +27,17 @@
 - A ban covers only the actions strictly between its two steps. One good attempt in a session is enough, however many others were spoiled.
 - A ban that lacks a step on either side is shown in parentheses, and is left out of the filter and the report.
 - A report needs at least one step, and a test run at least one action. Neither has an upper limit. A long report scrolls in its dialog, with Up and Down.
+- Leaving the lab drops the script. A repeated test run or report costs what the first did.
 - Ctrl-H erases, like Backspace. Pasted text is ignored.
 - A rejection shows a session that's already in the case if one disproves the report. Otherwise the developers add a fresh one, which costs no test run.
 - Test runs and fresh rebuttals join the lists and the counts. Lists show the newest session first.
 - The page of a session that lacks the steps marks the longest opening part of them that it has, bans included. If the next step's action follows such an attempt, it marks the latest of those attempts and the first banned action after it, and says which step that spoiled. Otherwise it marks the latest attempt and says that the next step never follows, or that step 1 never comes. A row in a list marks only a whole match.
 - A theory is the filter, less any ban in parentheses or repeated between the same two steps, under the lowest free number from 1 to 9. Keeping one is refused, for the first reason that applies, if the filter has no step, if the theory would have over 40 pieces, if no possible session could tell it from a kept theory, or if nine are kept. The answer shows until the next key.
-- Loading a theory replaces the filter, with the cursor at the end. A free number does nothing.
+- Loading a theory replaces the filter for good, with the cursor at the end. A free number does nothing.
 - The notebook opens on its first theory. A theory is ruled out by the lowest-numbered session that has its steps and ran clean, or lacks them and crashed, and test runs and rebuttals count. Discarding one doesn't ask first.
-- In an open case's notebook, even an empty one, `u` brings back the latest discard that isn't back yet, as far back as the start of the case, and chooses its row. If there's none, or nine theories are kept, it says so and changes nothing. The answer shows until the next key.
-- A theory comes back under its old number. If that's taken, it gets the lowest free number that no other discarded theory is waiting for, or failing that the lowest free one. It's then like any other, and is judged by the sessions that came while it was gone too. Until then it isn't listed, loaded or named anywhere.
+- In an open case's notebook, even an empty one, `u` brings back the discard at the front of the line, and chooses its row. If there's none, or nine theories are kept, it says so and changes no theory. The answer shows until the next key.
+- A discard goes to the front of the line. But once `u` has been refused for want of room, the first discard before leaving the notebook goes to the back, behind every other.
+- A theory comes back under its old number. If that's taken, it gets the lowest free number that no other discarded theory is waiting for, or failing that the lowest free one. It comes back even if one that means the same has been kept since. It's then like any other, and is judged by the sessions that came while it was gone too. Until then it isn't listed, loaded or named anywhere.
 - The lab shows what the filter, if it has a step, and each theory that still fits predict for the script. If two or more theories fit and they all agree, it warns, whatever the filter predicts, and still allows the run. It spells each one as it's typed, as in `tJhGl`.
 - The page of a test run or a fresh rebuttal names the theories that fitted until then and no longer do, but only when it first opens.
 - In a closed case, the notebook also calls each theory right or wrong, as its report would have been, and none can be loaded, discarded or brought back, so its key bar leaves those keys out. The next case starts with an empty one, and nothing to bring back.

@@ -20,7 +20,7 @@ Type `hSm` for "mount a horse, and later open the map, with no save in between".
 | Tab | Switches between the matching, left out, unexplained and crashed sessions |
 | `k`, `1` to `9` | Keep the filter as a theory, or load the theory that has that number |
 | `o` | Opens the notebook, from the board or the debrief. There `w` shows the session that rules a theory out, Enter loads it, Backspace or Delete discards it, and Esc leaves |
-| `u` | In the notebook, brings back the theory that you discarded last. Press it again for the one before. If its number has been taken since, it gets a free one |
+| `u` | In the notebook, brings back the theory that you discarded last. Press it again for the one before. If its number has been taken since, it gets a free one. If the notebook is full, discard one and press `u` again, and the one that made room waits behind all the other discards |
 | `r` | Requests a test run, from a script that you write. A case has four |
 | `!` | Files the filter as your report. A rejection costs a star |
 | `n`, `?`, `q` | Give up the case, show the briefing, quit |
@@ -47,8 +47,8 @@ A *piece* is a step or a ban. Two sequences *mean the same* if no possible sessi
 | Lists | Each list has just the sessions that belong on it, once each and newest first. Its size agrees with the counts | The numbers on the tabs, and which actions a row marks |
 | Marks | A session's page marks an attempt that gets furthest through the filter or the theory. If a ban stopped the next step, it marks the first banned action after that attempt, and otherwise none | That it's the latest such attempt |
 | Keeping a theory | It's refused exactly when there's no step, there are over 40 pieces, a kept theory means the same, or nine are kept, for the first of those reasons. Otherwise it takes the lowest free number | That `k` keeps the filter, and that it answers within a second, which is timed on the slowest notebooks that a long search found (test/keeping.stet) |
-| Kept theories | No key changes a kept theory or its number, except Backspace or Delete in the notebook, or starting the next case. Discarding removes just the chosen theory, and remembers it once, with its number and steps | That a digit or Enter loads the right theory |
-| Bringing one back | Only `u` in an open case's notebook brings one back. It's the latest discard, with just its steps and bans, and it comes back once, with its row chosen. It gets its old number if that's free, and never replaces or moves a kept theory. It's refused exactly when there's no discard or nine are kept, and then the notebook doesn't change. Bringing it back leaves the filter alone | Which number it gets if its own is taken |
+| Kept theories | No key changes a kept theory or its number, except Backspace or Delete in the notebook, or starting the next case. Discarding removes just the chosen theory, and remembers it once, with its number and steps. It goes to the front of the line of discards, except that the first after `u` was refused for want of room, in the same visit to the notebook, goes to the back | That a digit or Enter loads the right theory |
+| Bringing one back | Only `u` in an open case's notebook brings one back. It's the one at the front of the line, with just its steps and bans, and it comes back once, with its row chosen. It gets its old number if that's free, and never replaces or moves a kept theory. It's refused exactly when there's no discard or nine are kept, and then the notebook doesn't change. Bringing it back leaves the filter alone | Which number it gets if its own is taken, and that pressing `u` and making room reaches every discard |
 | The notebook | Each theory has its own counts, and is ruled out by the first session that contradicts it, if any does. That's the session that `w` opens. In a closed case, a theory is called right exactly when its report would be accepted, and no key in the notebook changes the theories or the filter | Which theories a fresh session's page names |
 | The notebook is free | No key on the board or in the notebook costs a star or a test run, or changes a session | |
 | Predictions | The lab predicts for the filter, if it has a step, and for just the theories that fit. Each predicts a crash exactly when the script contains its steps | That the warning shows when it should |

@@ -37,6 +37,7 @@ pub data App {
   chosen: Size = 0,  // A row of the notebook.
   keeping: Keeping? = none,  // The answer to the last key, if that asked to keep the filter.
   recall: Recall? = none,  // The same, if it asked for a discarded theory.
+  is_making_room: Bool = false,  // A full notebook refused `u`, and nothing's been discarded since.
   is_fresh: Bool = false,  // The session that's being read is new, and is open for the first time.
 }
 
@@ -100,6 +101,7 @@ pub fn App.load_theory(edit self, number: Number) {
 pub fn App.open_notebook(edit self) {
   @screen = :notebook
   @chosen = 0
+  @is_making_room = false
 }
 
 pub fn App.close_notebook(edit self) {
@@ -129,33 +131,45 @@ pub fn App.discard_chosen(edit self) {
     }
   }
 
+  // Only the first discard after a refusal goes to the back of the line.
   claim if (old self).chosen_theory() is some(theory) {
-    @notebook.discarded.last()?.value == theory
-      and @notebook.discarded[..@notebook.discarded.size - 1] == (old @notebook).discarded
+    @notebook.has_lined_up(theory, old @notebook, at_back: old @is_making_room)
+      and not @is_making_room
   } else {
     @notebook.discarded == (old @notebook).discarded
   }
 
-  if @chosen_theory() is some(theory) { @notebook.discard(theory.number) }
+  theory = @chosen_theory() else return
+  @notebook.discard(theory.number, @is_making_room)
+  @is_making_room = false
 }
 
 pub fn App.bring_back(edit self) {
   claim never panics
 
   // The case and the filter stay as they are.
-  claim identical(self, App { ..old self, notebook: @notebook, chosen: @chosen, recall: @recall })
+  claim identical(self, App {
+    ..old self,
+    notebook: @notebook,
+    chosen: @chosen,
+    recall: @recall,
+    is_making_room: @is_making_room,
+  })
 
-  // The theory that's said to be back is chosen. It's the latest discard, which is used up.
+  claim @is_making_room == (@recall is some(:full))
+
+  // The theory that's said to be back is chosen. It was next in line, and no longer waits.
   claim if @recall is some(:back(number, _)) {
-    (old @notebook).discarded.last() is some(latest)
-      and @chosen_theory() == Theory { number, steps: latest.steps }
-      and @notebook.discarded + [latest] == (old @notebook).discarded
+    (old @notebook).discarded.last() is some(next)
+      and @chosen_theory() == Theory { number, steps: next.steps }
+      and @notebook.discarded + [next] == (old @notebook).discarded
   } else {
     @notebook == old @notebook and @chosen == old @chosen
   }
 
   recall = @notebook.bring_back()
   @recall = recall
+  @is_making_room = recall is :full
   if recall is :back(number, _) {
     @chosen = @notebook.theories().find_where(theory => theory.number == number)
       else panic("a theory that's back is listed")

@@ -4,7 +4,9 @@ import ./compare
 import ./draft { Draft }
 import ./helpers { keys_of, model_contains, played, sequence_of, tokens_of }
 import ./mystery { Level }
-import ./playing { Player, backspace, down, escape, left, marks_on, nine_rivals, right, rows_of }
+import ./playing {
+  Player, backspace, down, escape, left, marks_on, nine_rivals, right, rows_of, up,
+}
 
 // A Letter picks one of the case's own actions, so that filters often match some sessions.
 type Letter = u8
@@ -27,6 +29,7 @@ type Move =
   | load(Digit)
   | discard(u8)
   | bring_back
+  | make_room(u8)  // Presses u, discards a theory and presses u again, all in one visit.
 
 type Model {
   hidden: List<Step>,
@@ -38,7 +41,7 @@ type Model {
   stars: Size = 3,
   suspects: List<List<Step>>,
   theories: Map<Int, List<Step>> = Map(),
-  discards: List<(Int, List<Step>)> = [],  // The latest comes first.
+  discards: List<(Int, List<Step>)> = [],  // The next to come back is first.
 }
 
 fn Model.of(player: Player) -> Model {
@@ -272,22 +275,42 @@ fn keep(edit player: Player, edit model: Model) {
   _ = player.press("z")
 }
 
-fn discard(edit player: Player, edit model: Model, choice: u8) {
+// Goes through the notebook's keys in one visit. A number discards that row, and none presses u.
+fn visit_notebook(edit player: Player, edit model: Model, keys: [u8?]) {
+  _ = player.press("o")
+  var was_refused = false
+  for key in keys {
+    if key is some(choice) {
+      discard(edit player, edit model, choice, was_refused)
+      was_refused = false
+    } else {
+      was_refused = model.theories.size == 9 and not model.discards.is_empty()
+      bring_back(edit player, edit model)
+    }
+  }
+
+  _ = player.press(escape)
+}
+
+fn discard(edit player: Player, edit model: Model, choice: u8, was_refused: Bool) {
   if model.theories.is_empty() { return }
   row = choice % model.theories.size
-  _ = player.press("o{down.repeat(row)}{backspace}{escape}")
+  _ = player.press("{up.repeat(player.app.chosen)}{down.repeat(row)}{backspace}")
   number = model.numbers()[row]
-  model.discards.insert(0, (number, model.theories[number]))
+  model.discards.insert(
+    if was_refused { model.discards.size } else { 0 },
+    (number, model.theories[number]),
+  )
   _ = model.theories.swap_remove(number)
 }
 
 fn bring_back(edit player: Player, edit model: Model) {
-  screen = player.press("ou")
+  screen = player.press("u")
   free = [1, 2, 3, 4, 5, 6, 7, 8, 9].filter(number => not model.theories.has(number))
   if model.discards.is_empty() {
     expect screen.contains("There's nothing to bring back.")
   } else if free.is_empty() {
-    expect screen.contains("is full, so nothing can be brought back.")
+    expect screen.contains("is full. Discard one to make room, and press u again.")
   } else {
     (was, steps) = model.discards.remove(0)
     awaited = model.discards.map(each => each.0)
@@ -297,8 +320,6 @@ fn bring_back(edit player: Player, edit model: Model) {
     expect screen.contains("It was theory {was},") == (number != was)
     expect model.numbers()[player.app.chosen] == number
   }
-
-  _ = player.press(escape)
 }
 
 // A test run is selected, on the next list that has it.
@@ -364,7 +385,7 @@ fn play(edit player: Player, edit model: Model, moves: [Move]) {
       :next_list => "\t"
       :load(digit) => "{digit}"
       :keep_suspect(choice) => "x" + keys_of(model.suspects[choice % model.suspects.size])
-      :read_first | :run_test(_) | :report | :keep | :discard(_) | :bring_back => ""
+      :read_first | :run_test(_) | :report | :keep | :discard(_) | :bring_back | :make_room(_) => ""
     }
 
     _ = player.press(keys)
@@ -396,8 +417,9 @@ fn play(edit player: Player, edit model: Model, moves: [Move]) {
       :load(digit) => if model.theories.get(digit) is some(steps) {
         (model.before, model.after) = (keys_of(steps), "")
       }
-      :discard(choice) => discard(edit player, edit model, choice)
-      :bring_back => bring_back(edit player, edit model)
+      :discard(choice) => visit_notebook(edit player, edit model, [choice])
+      :bring_back => visit_notebook(edit player, edit model, [none])
+      :make_room(choice) => visit_notebook(edit player, edit model, [none, choice, none])
     }
 
     expect_board(edit player, model)
@@ -457,11 +479,15 @@ test "the notebook agrees with the model through a whole case" {
   play(edit player, edit model, [:bring_back, :bring_back])
   expect model.theories.size == 9 and model.discards.size == 1
 
+  refused = copy model.discards[0].1
+  play(edit player, edit model, [:make_room(8)])
+  expect model.theories[9] == refused and model.discards.size == 1
+
   play(edit player, edit model, [:load(1), :report])
   expect player.app.hunt.status is :solved
 }
 
-type Shuffle = keep(Letter) | discard(u8) | bring_back
+type Shuffle = keep(Letter) | discard(u8) | bring_back | make_room(u8) | visit(List<u8?>)
 
 // Generated moves seldom bring a theory back after its number was taken. These start from a
 // notebook that's nearly full, so they also reach one that has no number left.
@@ -481,8 +507,10 @@ test "keeping, discarding and bringing back agree with the model" (shuffles: Lis
         _ = player.press("{model.key(letter)}")
         keep(edit player, edit model)
       }
-      :discard(choice) => discard(edit player, edit model, choice)
-      :bring_back => bring_back(edit player, edit model)
+      :discard(choice) => visit_notebook(edit player, edit model, [choice])
+      :bring_back => visit_notebook(edit player, edit model, [none])
+      :make_room(choice) => visit_notebook(edit player, edit model, [none, choice, none])
+      :visit(keys) => visit_notebook(edit player, edit model, keys.first_items(6))
     }
 
     expect player.app.notebook.theories().map(each => (Int(each.number), each.steps))

@@ -47,7 +47,8 @@ pub type Recall = back(number: Number, was: Number) | none_discarded | full
 pub type Notebook {
   slots: [List<Step>?; capacity] = [none; capacity],
 
-  // The discards that aren't back yet, oldest first. They're shared, since every key copies this.
+  // The discards that aren't back yet. The last is at the front of the line, and comes back next.
+  // They're shared, since every key copies this.
   pub readonly discarded: List<Frozen<Theory>> = [],
 }
   // No theory is too long to compare, whether it's kept or waiting to come back.
@@ -146,23 +147,32 @@ pub spec fn Notebook.has_twin(self, number: Number, steps: [Step]) -> Bool {
   @get(number) is some(kept) and are_equivalent(kept, steps)
 }
 
-pub fn Notebook.discard(edit self, number: Number) {
+// The theory goes to the front of the line, unless it's making room for the one that's there.
+pub fn Notebook.discard(edit self, number: Number, is_making_room: Bool) {
   claim @get(number) is none
   claim every other: Number { other == number or @get(other) == (old self).get(other) }
 
-  // It's remembered once, just as it was, after the earlier discards.
   claim if (old self).get(number) is some(steps) {
-    @discarded.last()?.value == Theory { number, steps }
-      and @discarded[..@discarded.size - 1] == old @discarded
+    @has_lined_up(Theory { number, steps }, old self, at_back: is_making_room)
   } else {
     @discarded == old @discarded
   }
 
   steps = @slots[number - 1].take() else return
-  @discarded.push(Frozen.of(Theory { number, steps }))
+  theory = Frozen.of(Theory { number, steps })
+  if is_making_room { @discarded.insert(0, theory) } else { @discarded.push(theory) }
 }
 
-// Undoes the latest discard that hasn't been undone.
+// The theory waits once, just as it was, at one end of the line of earlier discards.
+pub spec fn Notebook.has_lined_up(self, theory: Theory, earlier: Notebook, at_back: Bool) -> Bool {
+  if at_back {
+    @discarded.first()?.value == theory and @discarded[1..] == earlier.discarded
+  } else {
+    @discarded.last()?.value == theory and @discarded[..@discarded.size - 1] == earlier.discarded
+  }
+}
+
+// Undoes the discard that's at the front of the line.
 pub fn Notebook.bring_back(edit self) -> Recall {
   // It's only refused if there's no discard or no free number, and then nothing changes.
   claim (result is :none_discarded) == (old @discarded).is_empty()
@@ -172,12 +182,12 @@ pub fn Notebook.bring_back(edit self) -> Recall {
 
   claim result is :back(_, _) or identical(self, old self)
 
-  // The latest discard is used up, and its steps are back, under its old number if that's free.
+  // That discard is used up, and its steps are back, under its old number if that's free.
   claim if result is :back(number, was) {
-    (old @discarded).last() is some(latest)
+    (old @discarded).last() is some(next)
       and @discarded == (old @discarded)[..(old @discarded).size - 1]
-      and @get(number) == latest.steps
-      and was == latest.number
+      and @get(number) == next.steps
+      and was == next.number
       and (number == was) == ((old self).get(was) is none)
   }
 

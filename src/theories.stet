@@ -67,7 +67,7 @@ fn answer(recall: Recall) -> Text {
     :back(number, was) if number == was => "Theory {number} is back."
     :back(number, was) => "Theory {number} is back. It was theory {was}, but that number is taken."
     :none_discarded => "There's nothing to bring back."
-    :full => "The notebook is full, so nothing can be brought back."
+    :full => "The notebook is full. Discard one to make room, and press u again."
   }
 }
 

@@ -294,6 +294,12 @@ test "the theory that made room comes back in its turn, and a later discard goes
   expect player.app.notebook.discarded.map(each => keys_of(each.steps)) == ["c"]
 }
 
+test "a refusal counts even if the keys after it arrive with it" {
+  var player = refused()
+  _ = player.press("{escape}ou{backspace}u")
+  expect kept(player)[0] == "1 tJhGl"
+}
+
 test "only the first discard after a refusal goes to the back" {
   var player = refused()
   _ = player.press("{to_first_row}{backspace}{backspace}u")

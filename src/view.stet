@@ -43,6 +43,14 @@ pub fn show(edit app: App) {
   claim if old app.screen is not :notebook { App.discard_chosen never called }
   claim if old app.screen is not :notebook { App.bring_back never called }
 
+  // A refusal of `u` counts until a discard, another `u` or the next visit to the notebook.
+  claim match old app.screen {
+    :notebook | :ruled_out(_, _) => app.is_making_room == old app.is_making_room
+      or App.discard_chosen called
+      or App.bring_back called
+    else => not (app.screen is :notebook and app.is_making_room)
+  }
+
   // The board, where theories are kept and loaded, and the notebook cost no star or test run.
   claim if old app.screen is :board | :notebook | :ruled_out(_, _) {
     identical(app.hunt, old app.hunt)
