@@ -1,4 +1,4 @@
-// These tests read sessions of senior case 8131, whose bug is "tJhGl".
+// Unless they name another, these tests read sessions of senior case 8131, whose bug is "tJhGl".
 import ./mystery { Level }
 import ./playing { Player, down, escape, left, marks_on, right }
 
@@ -43,8 +43,8 @@ test "the longest playtest still fits below the reason that it doesn't match" {
   }
 }
 
-fn evidence_for(flaw: Str) -> Text {
-  var player = Player.new(:senior, 8131)
+fn evidence_for(flaw: Str, level: Level = :senior, number: u32 = 8131) -> Text {
+  var player = Player.new(level, number)
   rows = player.press("n\r").lines().filter_map(line => line.cut('#').1.map(row => Text(row)))
   row = rows.find_where(text => text.contains(flaw)) else panic("no row says {flaw}")
   player.press(down.repeat(row) + "\r")
@@ -57,6 +57,25 @@ test "a page of evidence numbers its marks as the answer does" {
   swapped = evidence_for("1 and 2 swapped")
   expect swapped.contains("Session #20")
   expect marks_on(swapped) == ["2: 2 of 3", "9: 1 of 3", "10: 3 of 3"]
+}
+
+// The bug is "bLpj".
+test "the evidence for an order says what spoiled its steps in the right order" {
+  page = evidence_for("1 and 2 swapped", :tester, 43)
+  expect page.contains("Session #02") and page.contains("with 1 and 2 swapped, this ran clean.")
+  expect page.contains("Steps come in the right order too, but the lock on line 5 spoiled step 2.")
+  expect marks_on(page) == ["1: 2 of 3", "3: 1 of 3", "5: spoils step 2", "12: 3 of 3"]
+
+  plain = evidence_for("2 and 3 swapped", :tester, 43)
+  expect plain.contains("Session #21") and not plain.contains("spoil")
+  expect marks_on(plain) == ["2: 1 of 3", "5: 3 of 3", "7: 2 of 3"]
+}
+
+// The bug is "hJmSd".
+test "the evidence for an order names a later step that was spoiled" {
+  page = evidence_for("2 and 3 swapped", :senior, 42)
+  expect page.contains("Session #05") and page.contains("the save on line 5 spoiled step 3.")
+  expect marks_on(page) == ["1: 1 of 3", "5: spoils step 3", "8: 3 of 3", "13: 2 of 3"]
 }
 
 test "a test run names just the theories that it has ruled out" {
