@@ -2,8 +2,9 @@
 // map, and then mount a horse with no save in between.
 import ./action { Action }
 import ./helpers
-import ./playing { Player, backspace, down, escape, left, right }
+import ./playing { Player, backspace, down, escape, left, marks_on, right }
 import ./sequence { Step }
+import ./story
 
 test "the counts and the advice follow the filter as it's typed" {
   var player = Player.new()
@@ -308,6 +309,60 @@ test "a page of evidence marks all the other parts, where they happened" (
     expect done == rest.size
     _ = player.press("{escape}{down}")
   }
+}
+
+// The action at `at` is the first that's banned after an attempt at the steps before `step`, and
+// that step and all the later ones follow it.
+fn spoils_an_attempt(actions: [Action], at: Size, steps: [Step], step: Size) -> Bool {
+  // A stand-in for the action pins the attempt to its place.
+  pin = Action.all.first_where(
+    action => not steps.any(each => each.action == action or each.without.has(action))
+  ) else panic("a bug leaves some action out")
+  pinned = actions[..at].filter(action => action != pin) + [pin]
+  steps[step].without.has(actions[at])
+    and helpers.model_contains(pinned, steps[..step] + [Step { ..steps[step], action: pin }])
+    and helpers.model_contains(actions[at + 1..], unbanned(steps[step..]))
+}
+
+fn unbanned(steps: [Step]) -> List<Step> { steps.map(step => Step { action: step.action }) }
+
+fn expect_every_clean_run_explained(level: Level, number: u32) {
+  var player = Player.new(level, number)
+  _ = player.press("n\r")
+  solution = player.app.solution()
+  for evidence in solution.evidence {
+    (page, session) = (player.press("\r"), player.app.hunt.sessions[evidence.session])
+    spoilers = marks_on(page).filter(mark => mark.contains("spoils"))
+
+    // The headline of a ban's evidence names that ban already.
+    if helpers.model_contains(session.actions, unbanned(solution.steps))
+        and evidence.part is not :ban(_, _) {
+      expect spoilers.size == 1
+      line = spoilers[0].cut(':').0.to_int() else panic("a mark begins with its line")
+      step = spoilers[0].last_bytes(1).to_int() else panic("this mark ends with its step")
+      expect spoils_an_attempt(session.actions, line - 1, solution.steps, step - 1)
+      expect page.contains(
+        "right order too, but the {session.actions[line - 1].name} on line {line} spoiled step {step}."
+      )
+    } else {
+      expect not page.contains("spoil") and not page.contains("right order")
+    }
+
+    expect page.contains(story.ending(session, evidence.session)) and page.contains("Esc back")
+    _ = player.press("{escape}{down}")
+  }
+}
+
+test "evidence that has all the steps in order says which ban saved it, and still fits" (
+  level: Level,
+  number: u32,
+) {
+  expect_every_clean_run_explained(level, number)
+}
+
+// Generated cases seldom have such evidence, and legend has the most, and the longest sessions.
+test "so does the evidence of the first cases at lead and legend" {
+  expect_every_clean_run_explained(each(Level.lead, :legend), u32(each(1..=60)))
 }
 
 // The bug is "tJhGl". Session 6 trades, mounts a horse and picks a lock, and only a goose saves it.
