@@ -23,7 +23,7 @@
 - The game limps on to the end of a session before it crashes, so the last line of a log doesn't give the last step away.
 - The parts of a sequence are each step, each "no X in between", and the order of each two neighboring steps.
 - A report needn't be spelled like the hidden sequence. It's accepted if it picks out the same sessions among all that could ever be played.
-- A clean session may miss the sequence in more than one way, and still show that a part matters. The debrief picks the least ambiguous, but it may list one for two parts, and the one for "2 and 3 swapped" may also hold an attempt in the right order that a ban spoiled.
+- A clean session may miss the sequence in more than one way, and still show that a part matters. The debrief picks the least ambiguous, but it may list one for two parts, and the one for "2 and 3 swapped" may also hold an attempt in the right order that a ban spoiled. Its page then says so, and marks the ban that spoiled the one of those attempts that got furthest, as well as the swapped steps.
 - A ban covers only the actions strictly between its two steps. One good attempt in a session is enough, however many others were spoiled.
 - A ban that lacks a step on either side is shown in parentheses, and is left out of the filter and the report.
 - A report needs at least one step, and a test run at least one action. Neither has an upper limit. A long report scrolls in its dialog, with Up and Down.

@@ -27,6 +27,61 @@ pub fn furthest_attempt(steps: [Step], actions: [Action]) -> Attempt {
   Attempt { places: followed[..done], spoiler: after + gap }
 }
 
+// If only its bans keep the session from having the steps, this returns the attempt that gets
+// furthest of those that go on to have them all in order.
+pub fn spoiled_attempt(steps: [Step], actions: [Action]) -> Attempt? {
+  claim (result is not none)
+    == (contains(actions, unbanned(steps)) and not contains(actions, steps))
+  claim if result is some(attempt) { is_spoiled(attempt, steps, actions) }
+
+  if matches(steps, actions) { return none }
+  for done in reverse 1..steps.size {
+    invariant not contains(actions, unbanned(steps, from: done))
+
+    places = locate(unbanned(steps, from: done), actions) else continue
+    after = places[done - 1] + 1
+    gap = actions[after..places[done]].find_where(action => steps[done].without.has(action))
+      else panic("only a ban can have stopped the next step")
+    return Attempt { places: places[..done], spoiler: after + gap }
+  }
+
+  none
+}
+
+// The steps, with no bans on the one at `from` or on those after it.
+pub fn unbanned(steps: [Step], from: Size = 0) -> List<Step> {
+  claim result.size == steps.size and every at in 0..steps.size {
+    result[at].action == steps[at].action
+      and result[at].without == if at < from { steps[at].without } else { [] }
+  }
+
+  List.filled_by(steps.size, at => if at < from {
+    steps[at]
+  } else {
+    Step { action: steps[at].action }
+  })
+}
+
+// All the steps come in order, starting with the attempt, and the spoiler is the first action
+// that's banned between the attempt and the next of them.
+pub spec fn is_spoiled(attempt: Attempt, steps: [Step], actions: [Action]) -> Bool {
+  done = attempt.places.size
+  spoiler = attempt.spoiler else return false
+  0 < done < steps.size
+    and are_steps_at(attempt.places, actions, steps)
+    and attempt.places[done - 1] < spoiler < actions.size
+    and steps[done].without.has(actions[spoiler])
+    and every at in attempt.places[done - 1] + 1..spoiler {
+      not steps[done].without.has(actions[at])
+    }
+    and any places: [Int] {
+      places.size == steps.size
+        and are_steps_at(places, actions, unbanned(steps))
+        and every k in 0..done { places[k] == attempt.places[k] }
+        and spoiler < places[done]
+    }
+}
+
 // No attempt has more steps. There's a spoiler exactly when the next step's action follows an
 // attempt that's as long, and then it follows this one, with the spoiler as the first ban between.
 pub spec fn is_furthest(attempt: Attempt, steps: [Step], actions: [Action]) -> Bool {

@@ -26,6 +26,17 @@ test "a step isn't its own spoiler" {
   expect attempt_at("hHSh", "hsh") == Attempt { places: [0], spoiler: 1 }
 }
 
+fn spoiled_in(steps: Str, session: Str) -> Attempt? {
+  spoiled_attempt(sequence_of(steps), played(session))
+}
+
+test "a spoiled attempt has all the steps in order, even if another gets further" {
+  expect attempt_at("hSmb", "hsmbhm") == Attempt { places: [4, 5] }
+  expect spoiled_in("hSmb", "hsmbhm") == Attempt { places: [0], spoiler: 1 }
+  expect spoiled_in("hSmGb", "hmghsmb") == Attempt { places: [0, 1], spoiler: 2 }
+  expect spoiled_in("hSmb", each("hsmhmb", "hsbm", "")) is none
+}
+
 // Every way for the session to have the first `count` steps.
 fn model_attempts(count: Size, steps: [Step], actions: [Action]) -> List<List<Size>> {
   if count == 0 { return [[]] }

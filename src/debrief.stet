@@ -1,7 +1,8 @@
 // The screen that closes a case: the true steps, and the session that shows why each part matters.
 import extra/term_ui as ui
+import extra/tui { Run }
 import ./app { App }
-import ./attempt { Attempt }
+import ./attempt { Attempt, is_spoiled, spoiled_attempt, unbanned }
 import ./case { Solution }
 import ./mystery { Coincidence }
 import ./parts { Part }
@@ -38,7 +39,7 @@ pub fn show(edit app: App) {
 
 pub fn show_evidence(edit app: App) {
   // The page is a clean session of the case that lacks only the part that's selected.
-  claim before reader.page(session, index, steps, _, _, missing) {
+  claim before reader.page(session, index, steps, _, _, missing, _) {
     (old app).hunt.revealed() is some(solution)
       and steps == solution.steps
       and (old app).hunt.sessions.get(index) == session
@@ -49,14 +50,40 @@ pub fn show_evidence(edit app: App) {
       and parts.is_near_miss(session.actions, steps, evidence.part)
   }
 
+  // An order's page marks what spoiled the right order, exactly when the session has that too.
+  claim before reader.page(session, _, steps, _, _, missing, spoiled) {
+    (spoiled is not none)
+        == (missing is some(:order(_)) and sequence.contains(session.actions, unbanned(steps)))
+      and if spoiled is some(attempt) { is_spoiled(attempt, steps, session.actions) }
+  }
+
   solution = app.solution()
   evidence = solution.evidence[app.selected]
   session = app.hunt.sessions[evidence.session]
   places = sequence.locate(parts.without_part(solution.steps, evidence.part), session.actions)
     else panic("evidence has every other part")
   headline = "With every other part, but {flaw(evidence.part, solution.steps)}, this ran clean."
-  (attempt, headlines) = (Attempt { places }, [run(headline, notice)])
-  reader.page(session, evidence.session, solution.steps, attempt, headlines, missing: evidence.part)
+  var headlines: List<Run> = [run(headline, notice)]
+  spoiled = if evidence.part is :order(_) {
+    spoiled_attempt(solution.steps, session.actions)
+  } else {
+    none
+  }
+
+  if spoiled is some(attempt) and reader.blame(session, attempt) is some(words) {
+    // This just fits on one row of 80 columns, and the longest log leaves no room for another.
+    headlines.push(run("Steps come in the right order too, but the {words}."))
+  }
+
+  reader.page(
+    session,
+    evidence.session,
+    solution.steps,
+    Attempt { places },
+    headlines,
+    evidence.part,
+    spoiled,
+  )
   widgets.key_bar([("↑↓", "scroll"), ("Esc", "back")])
 
   if widgets.is_dismissed() { app.screen = :debrief }

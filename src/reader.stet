@@ -29,9 +29,10 @@ pub fn show_rejection(edit app: App, index: Size) {
 
 pub fn show_ruling(edit app: App, theory: Theory, index: Size) {
   // The page is the session that was asked for, marked as far as it gets with the theory.
-  claim before page(session, shown, steps, attempt, _, missing) {
+  claim before page(session, shown, steps, attempt, _, missing, spoiled) {
     shown == index
       and missing is none
+      and spoiled is none
       and (old app).hunt.sessions.get(index) == session
       and steps == theory.steps
       and is_furthest(attempt, steps, session.actions)
@@ -53,7 +54,7 @@ pub fn show_ruling(edit app: App, theory: Theory, index: Size) {
 }
 
 // `steps` colors the actions, and the ones in the attempt are marked. If it's an attempt at all but
-// one part of the steps, that's `missing`.
+// one part of the steps, that's `missing`, and `spoiled` is another one, whose spoiler is marked.
 pub fn page(
   session: Session,
   index: Size,
@@ -61,20 +62,25 @@ pub fn page(
   attempt: Attempt,
   headlines: [Run],
   missing: Part? = none,
+  spoiled: Attempt? = none,
 ) {
   title = "Session {widgets.session_name(index)} · {widgets.author(session)}"
   ui.panel(title, height: :fill, padding: (1, 0), () => {
     for headline in headlines { ui.styled_text([headline]) }
     ui.separator()
-    ui.scroll("log {index}", () => log(session, index, steps, attempt, missing))
+    ui.scroll(
+      "log {index}",
+      () => log(session, index, steps, attempt, missing, spoiled else attempt),
+    )
   })
 }
 
 fn filtered_page(app: App, index: Size, prefix: Str, style: Style) {
   // The page is the session that was asked for, marked as far as it gets with the player's filter.
-  claim before page(session, shown, steps, attempt, _, missing) {
+  claim before page(session, shown, steps, attempt, _, missing, spoiled) {
     shown == index
       and missing is none
+      and spoiled is none
       and app.hunt.sessions.get(index) == session
       and draft.spells(app.filter.tokens, steps)
       and is_furthest(attempt, steps, session.actions)
@@ -103,13 +109,19 @@ fn news(numbers: [Number]) -> List<Run> {
 fn shortfall(session: Session, steps: [Step], attempt: Attempt) -> List<Run> {
   done = attempt.places.size
   if done == steps.size { return [] }
-  if attempt.spoiler is some(at) {
-    [run("The {session.actions[at].name} on line {at + 1} spoiled step {done + 1}.")]
+  if blame(session, attempt) is some(words) {
+    [run("The {words}.")]
   } else if done == 0 {
     [run("Step 1 never comes.")]
   } else {
     [run("It gets as far as step {done}, but step {done + 1} never follows.")]
   }
+}
+
+// Names the attempt's spoiler if it has one, as in "save on line 5 spoiled step 3".
+pub fn blame(session: Session, attempt: Attempt) -> Text? {
+  at = try attempt.spoiler
+  "{session.actions[at].name} on line {at + 1} spoiled step {attempt.places.size + 1}"
 }
 
 fn summary(session: Session, filter: [Step]) -> Text {
@@ -127,7 +139,14 @@ table contrast(is_match: Bool, crashed: Bool) -> Str {
   false | false => "This session doesn't have your steps, and it ran clean."
 }
 
-fn log(session: Session, index: Size, steps: [Step], attempt: Attempt, missing: Part?) {
+fn log(
+  session: Session,
+  index: Size,
+  steps: [Step],
+  attempt: Attempt,
+  missing: Part?,
+  spoiled: Attempt,
+) {
   for at, action in session.actions {
     step = attempt.places.find(at)
     style = widgets.role_style(action, steps, step is not none)
@@ -138,8 +157,8 @@ fn log(session: Session, index: Size, steps: [Step], attempt: Attempt, missing: 
       if step is some(done) {
         original = if missing is some(part) { parts.original_step(done, part) } else { done }
         run("◀ {original + 1} of {steps.size}", widgets.step_style)
-      } else if attempt.spoiler == at {
-        run("◀ spoils step {attempt.places.size + 1}", widgets.ban_style)
+      } else if spoiled.spoiler == at {
+        run("◀ spoils step {spoiled.places.size + 1}", widgets.ban_style)
       } else {
         run("")
       },

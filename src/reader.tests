@@ -78,6 +78,14 @@ test "the evidence for an order names a later step that was spoiled" {
   expect marks_on(page) == ["1: 1 of 3", "5: spoils step 3", "8: 3 of 3", "13: 2 of 3"]
 }
 
+test "the widest of those sentences fits above the longest log" {
+  page = evidence_for("3 and 4 swapped", :lead, 807)
+  expect page.contains(
+    "Steps come in the right order too, but the potion on line 12 spoiled step 3."
+  )
+  expect page.contains(" 16  ") and page.contains("     clean   ") and page.contains("Esc back")
+}
+
 test "a test run names just the theories that it has ruled out" {
   var player = Player.with_three_theories()
   page = player.press("rxtdhl\r")

@@ -298,7 +298,7 @@ test "a page of evidence marks all the other parts, where they happened" (
     var done = 0
     for text in page.lines() {
       action = Action.from_name(text.words().get(2) else "") else continue
-      if text.contains("◀") {
+      if text.contains("◀") and not text.contains("◀ spoils") {
         expect action == rest[done].action and text.contains("◀ {numbers[done]} of {steps.size}")
         done += 1
       } else if 0 < done < rest.size {
