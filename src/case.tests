@@ -129,6 +129,16 @@ test fingerprint {
   :legend => 2_587_994_457
 }
 
+test "legend keeps its answers and its coincidences, even if its playtests change" {
+  var hash: u32 = 0
+  for number in 1..=100 {
+    solution = Case.new(:legend, number).solution
+    for byte in "{solution.steps} {solution.coincidences}".bytes { hash = hash *% 31 +% u32(byte) }
+  }
+
+  expect hash == 3_695_841_145
+}
+
 // Types the keys in the real case, and in a twin that has the same sessions but `decoy`'s secrets.
 // Unless a new session or a verdict has told the two apart, even their colors have to be the same.
 fn press_in_both(edit player: Player, decoy: Case, keys: Str) {

@@ -54,6 +54,15 @@ fn goes_on(actions: [Action], steps: [Step]) -> Bool {
   false
 }
 
+// Some action comes twice in a row.
+pub fn has_a_double(actions: [Action]) -> Bool {
+  for at in 1..actions.size {
+    if actions[at - 1] == actions[at] { return true }
+  }
+
+  false
+}
+
 pub fn tokens_of(steps: [Step]) -> List<Token> {
   var tokens = List<Token>()
   for step in steps {
