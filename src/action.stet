@@ -18,6 +18,11 @@ pub table Action | key: Char | phrase: Str {
 
 pub fn Action.from_key(key: Char) -> Action? { Action.all.first_where(action => action.key == key) }
 
+// No action comes twice in a row.
+pub spec fn has_no_double(actions: [Action]) -> Bool {
+  every at in 1..actions.size { actions[at - 1] != actions[at] }
+}
+
 test "each action has its own key, which begins its name" {
   action = each(Action.all)
   expect Action.from_key(action.key) == action

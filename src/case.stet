@@ -1,7 +1,7 @@
 // One bug hunt: its sessions, its test runs and its reports. The hidden sequence is private to this
 // module, which gives it out only when the case is closed.
 import random
-import ./action { Action }
+import ./action { Action, has_no_double }
 import ./compare { are_equivalent }
 import ./mystery { Coincidence, Level, Mystery }
 import ./noise
@@ -44,6 +44,10 @@ pub type Case {
     if is_misleading(@sessions[each.session].actions, @solution.steps, each.part) {
       has_nothing_better(@sessions, @solution.steps, each.part)
     }
+  }
+  // No playtest has an action twice in a row, which would give away a step that's repeated.
+  claim every session in @sessions {
+    if session.source is :playtest(_) { has_no_double(session.actions) }
   }
   // Each test run uses up one request, and nothing else does.
   claim @sessions.count(session => session.source is :test_run) + @test_runs_left == test_run_count
@@ -99,6 +103,7 @@ pub fn Case.new(level: Level, seed: Int) -> Case {
 
 fn Case.from_mystery(invented: Mystery, take rng: random.Rng) -> Case {
   proved require invented.has_near_misses()
+  proved require every each in invented.playtests { has_no_double(each.actions) }
   claim never panics
   claim result.status is :open
     and result.test_runs_left == test_run_count

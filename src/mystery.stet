@@ -2,7 +2,7 @@
 part mystery_proof
 
 import random
-import ./action { Action }
+import ./action { Action, has_no_double }
 import ./noise
 import ./parts { Part, is_all_but, is_near_miss, is_part }
 import ./sequence { Step, are_steps_at, contains }
@@ -42,6 +42,7 @@ pub fn invent(level: Level, edit rng: random.Rng) -> Mystery {
   claim result.has_near_misses()
   claim result.playtests.count(each => contains(each.actions, result.hidden)) == 24
   claim result.playtests.size == 72
+  claim every each in result.playtests { has_no_double(each.actions) }
 
   // Steps, bans and bystanders draw from one deck, so that no action has two roles.
   var deck = shuffled_deck(edit rng)
