@@ -18,6 +18,7 @@
 12. While a case is open, I can get back any theory that I discarded in it, with just the steps and bans that it had, and only once for each discard.
 13. Bringing one back costs no star or test run, and leaves the filter and the sessions as they are.
 14. `k` answers within a second, whatever the filter and the notebook hold.
+15. No playtest has the same action twice in a row, and every coincidence fits all the playtests.
 
 ## Other rules
 - The game limps on to the end of a session before it crashes, so the last line of a log doesn't give the last step away.
@@ -46,5 +47,6 @@
 - A closed case shows the hidden sequence, its coincidences, and a clean session for each part. The marks in such a session are numbered as the answer numbers its steps, so without step 1 the first mark reads "2 of 5".
 - The next case has the next number. It stays at the same level after giving up, and at legend.
 - Each case starts with 24 crashed and 48 clean playtests. Hidden sequences have two to five steps and one to three bans, and at legend one action is two of the steps.
+- A test run or a fresh rebuttal may have an action twice in a row.
 - The wording of a log line and the tester's name hold no clue to the sequence.
 - Nothing is saved between runs.

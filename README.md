@@ -39,7 +39,7 @@ A *piece* is a step or a ban. Two sequences *mean the same* if no possible sessi
 |-|-|-|
 | Crashes | A session counts as crashed exactly when it contains the hidden sequence | |
 | The bug never moves | While a case is open, no key changes its hidden sequence, changes or removes a session, or swaps it for another case. A closed case never reopens | |
-| Making a case | It always finishes, without a panic, with 24 crashed and 48 clean sessions | That a level and a number keep giving the same case, that the sequence is as large as the level says, and that the coincidences fit every playtest |
+| Making a case | It always finishes, without a panic, with 24 crashed and 48 clean sessions. No playtest has the same action twice in a row | That a level and a number keep giving the same case, that the sequence is as large as the level says, and that the coincidences fit every playtest |
 | The next case | A newly made case has an empty notebook, and nothing to bring back | That `n` moves on to the right case, and carries no theory or discard over |
 | Every part matters | The parts are each step, each ban, and the order of each two neighboring steps. Each has a clean session with everything but that part. (Without a first or last step, the ban beside it goes too.) The debrief lists just those parts, and opens such a session for each. For a step, it picks one that really lacks a step, and doesn't just break a ban, if there is one. An order's page marks a banned action exactly when its session has all the steps in the right order too, and that action spoiled such an attempt | That a step always has such a session, which lines are marked as steps, and that the least ambiguous session is picked |
 | Typing | Adding or erasing a piece changes just the one at the cursor, and moving the cursor changes none. A piece is typed only by its own key. The filter has the line's steps, in order, with just the bans between them | |

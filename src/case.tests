@@ -126,7 +126,7 @@ test fingerprint {
   :tester => 1_230_033_700
   :senior => 3_980_456_369
   :lead   => 4_059_225_891
-  :legend => 2_587_994_457
+  :legend => 3_033_980_721
 }
 
 test "legend keeps its answers and its coincidences, even if its playtests change" {

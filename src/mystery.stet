@@ -54,8 +54,9 @@ pub fn invent(level: Level, edit rng: random.Rng) -> Mystery {
   rng.shuffle(edit names)
   for count in 0..crash_count {
     invariant mystery.playtests.count(each => contains(each.actions, hidden)) == count
+    invariant every each in mystery.playtests { has_no_double(each.actions) }
 
-    actions = mystery.play(level, mystery.outline(none, edit rng), none, edit rng)
+    actions = mystery.play(level, mystery.outline(none, deck, edit rng), none, edit rng)
     mystery.playtests.push(Playtest { tester: names[rng.below(unlucky_count)], actions })
   }
 
@@ -68,6 +69,7 @@ pub fn invent(level: Level, edit rng: random.Rng) -> Mystery {
   for count in 0..near_miss_count + stray_count {
     // The clean playtests follow the crashes, in the order that they're made.
     invariant mystery.playtests.size == crash_count + count
+    invariant every each in mystery.playtests { has_no_double(each.actions) }
 
     // The first round gives each part a near miss, since no level has more parts than near misses.
     invariant every k in 0..min(count, all_parts.size) {
@@ -76,7 +78,7 @@ pub fn invent(level: Level, edit rng: random.Rng) -> Mystery {
 
     actions = if count < near_miss_count {
       flaw = all_parts[count % all_parts.size]
-      mystery.play(level, mystery.outline(flaw, edit rng), flaw, edit rng)
+      mystery.play(level, mystery.outline(flaw, deck, edit rng), flaw, edit rng)
     } else {
       mystery.play(level, [], none, edit rng)
     }
@@ -134,7 +136,7 @@ fn draw(edit deck: List<Action>) -> Action {
 
 fn invent_sequence(level: Level, edit deck: List<Action>, edit rng: random.Rng) -> List<Step> {
   proved require is_deck_for([], deck) and deck.size == Action.all.size
-  claim is_deck_for(result, deck) and deck.size >= level.coincidences
+  claim is_deck_for(result, deck) and deck.size >= level.coincidences + 2
   claim has_one_role_each(result) and result.size == level.steps
   claim result.sum(step => step.without.size) <= level.bans
 
@@ -175,6 +177,7 @@ fn invent_coincidences(
 ) -> List<Coincidence> {
   proved require is_deck_for(hidden, deck) and deck.size >= level.coincidences
   claim are_bystanders(result, hidden)
+  claim is_deck_for(hidden, deck) and deck.size >= (old deck).size - level.coincidences
 
   suspects = parts.parts_of(hidden).filter_map(part => match part {
     :step(at) => some((part, hidden[at].action))
@@ -190,11 +193,13 @@ fn invent_coincidences(
   coincidences
 }
 
-// The bare actions of a crash, or of a near miss that gets one part wrong.
-fn Mystery.outline(self, flaw: Part?, edit rng: random.Rng) -> List<Action> {
+// The bare actions of a crash, or of a near miss that gets one part wrong. The `spare` actions
+// have no role in the bug or its coincidences.
+fn Mystery.outline(self, flaw: Part?, spare: [Action], edit rng: random.Rng) -> List<Action> {
+  proved require is_deck_for(@hidden, spare) and spare.size >= 2
   proved require has_one_role_each(@hidden) and are_bystanders(@coincidences, @hidden)
   proved require if flaw is some(part) { is_part(part, @hidden) }
-  claim contains(result, @hidden) == (flaw is none)
+  claim contains(result, @hidden) == (flaw is none) and has_no_double(result)
   claim if flaw is some(part) { has_the_rest(result, @hidden, part) }
 
   var beats = List<List<Action>>()
@@ -212,10 +217,39 @@ fn Mystery.outline(self, flaw: Part?, edit rng: random.Rng) -> List<Action> {
     none => {}
   }
 
-  actions = beats.flat_map(beat => beat)
+  actions = @keep_apart(beats.flat_map(beat => beat), spare, edit rng)
   proof beats_add_up(beats, bare_outline(@hidden, flaw), @hidden)
   proof an_outline_has_its_outcome(actions, @hidden, flaw)
   actions
+}
+
+// Dropping or moving a step can bring two of the same action together, which would give away that
+// it's repeated. This puts a spare action between them, and otherwise draws nothing from `rng`.
+fn Mystery.keep_apart(
+  self,
+  actions: [Action],
+  spare: [Action],
+  edit rng: random.Rng,
+) -> List<Action> {
+  proved require is_deck_for(@hidden, spare) and spare.size >= 2
+  claim never panics
+  claim has_no_double(result) and mentioned(result, @hidden) == mentioned(actions, @hidden)
+
+  var apart = List<Action>()
+  for at, action in actions {
+    invariant has_no_double(apart)
+      and mentioned(apart, @hidden) == mentioned(actions[..at], @hidden)
+    invariant apart.size <= 2 * at
+
+    if apart.last() == action {
+      prove spare[0] != action or spare[1] != action
+      apart.push(rng.choice(spare.filter(other => other != action)) else panic("two are spare"))
+    }
+
+    apart.push(action)
+  }
+
+  apart
 }
 
 fn Mystery.with_bystander(self, part: Part, action: Action, edit rng: random.Rng) -> List<Action> {
@@ -239,6 +273,7 @@ fn Mystery.play(
   proved require if flaw is some(part) { is_part(part, @hidden) }
   claim never panics
   claim contains(result, @hidden) == contains(outline, @hidden)
+  claim if has_no_double(outline) { has_no_double(result) }
   claim if flaw is some(part)
       and has_the_rest(outline, @hidden, part)
       and not contains(outline, @hidden) {

@@ -1,5 +1,5 @@
 import ./compare
-import ./helpers { model_contains }
+import ./helpers { has_a_double, model_contains }
 
 fn invented(level: Level, seed: Int) -> Mystery {
   var rng = random.new(seed)
@@ -40,6 +40,18 @@ test "a coincidence fits every playtest, and is wrong" (level: Level, seed: u32)
     expect mystery.playtests.filter(each => model_contains(each.actions, rival))
       == mystery.crashes()
     expect compare.find_disagreement(rival, mystery.hidden) is not none
+  }
+}
+
+// Only legend's outlines ever need a spare action, and generated seeds try few of its cases.
+test "keeping a repeated action apart leaves legend's sizes and coincidences as they should be" {
+  mystery = invented(:legend, each(1..=100))
+  for playtest in mystery.playtests {
+    expect not has_a_double(playtest.actions) and 8 < playtest.actions.size <= 16
+    for coincidence in mystery.coincidences {
+      expect model_contains(playtest.actions, coincidence.rival(mystery.hidden))
+        == model_contains(playtest.actions, mystery.hidden)
+    }
   }
 }
 

@@ -1,6 +1,6 @@
 // Buries the actions that matter among ones that don't, so that a session looks like real play.
 import random
-import ./action { Action }
+import ./action { Action, has_no_double }
 import ./sequence { Step, contains, matches }
 
 const tries_per_action = 40
@@ -14,6 +14,7 @@ pub fn pad(
   edit rng: random.Rng,
 ) -> List<Action> {
   claim every steps in watched { contains(result, steps) == contains(actions, steps) }
+  claim if has_no_double(actions) { has_no_double(result) }
 
   var padded = copy actions
   for _ in 0..size * tries_per_action {
