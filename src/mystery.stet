@@ -69,6 +69,7 @@ pub fn invent(level: Level, edit rng: random.Rng) -> Mystery {
   for count in 0..near_miss_count + stray_count {
     // The clean playtests follow the crashes, in the order that they're made.
     invariant mystery.playtests.size == crash_count + count
+    invariant mystery.playtests.count(each => contains(each.actions, hidden)) == crash_count
     invariant every each in mystery.playtests { has_no_double(each.actions) }
 
     // The first round gives each part a near miss, since no level has more parts than near misses.
