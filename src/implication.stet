@@ -45,9 +45,10 @@ fn implies(first: [Step], second: [Step]) -> Bool {
   masks = Masks.of(second)
   start: List<Dodge> = [Dodge { actions: [], progress: 1, reach: 1 }]
   var dodges = wander(start, 0, first, second, masks)
-  proof the_start_is_covered(start[0], dodges, first, second)
   for done, step in first {
     invariant every dodge in dodges { is_real(dodge, done, first, second) }
+
+    // Any session that has got this far with the first is no further behind than one of the dodges.
     invariant covers_all(dodges, done, first, second)
 
     arrivals = dodges.map(dodge => dodge.followed_by(step.action, second, masks))
@@ -75,6 +76,8 @@ fn wander(starts: [Dodge], done: Size, first: [Step], second: [Step], masks: Mas
   while not pending.is_empty() {
     invariant every dodge in kept { is_real(dodge, done, first, second) }
     invariant every dodge in pending.items() { is_real(dodge, done, first, second) }
+
+    // The starts, and all that the kept dodges lead to, are covered by one that's kept or pending.
     invariant are_covered(starts, kept, pending.items(), second)
     invariant is_closed(kept, pending.items(), done, first, second)
 

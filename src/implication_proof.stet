@@ -101,11 +101,6 @@ proof fn covering_goes_on(
   }
 }
 
-proof fn the_start_is_covered(start: Dodge, dodges: [Dodge], first: [Step], second: [Step]) {
-  require start.actions.is_empty() and covers(dodges, start.actions, second)
-  claim covers_all(dodges, 0, first, second)
-}
-
 proof fn the_next_step_is_covered(
   earlier: [Dodge],
   arrivals: [Dodge],
@@ -125,7 +120,6 @@ proof fn the_next_step_is_covered(
 
   // Each earlier dodge has its arrival at the same place, and the arrivals are covered.
   prove every at in 0..earlier.size { covers(dodges, arrivals[at].actions, second) }
-  prove every dodge in earlier { covers(dodges, dodge.actions + [first[done].action], second) }
   prove every actions: [Action] {
     if has_reached(done + 1, first, actions) { covers(dodges, actions, second) }
   } by {
@@ -149,7 +143,6 @@ proof fn a_session_is_covered(
 
   if actions.last() is some(last) {
     before = actions[..actions.size - 1]
-    prove before + [last] == actions
     if has_reached(done, first, before) and first[done].action == last {
       covering_goes_on(earlier, dodges, before, last, second)
     } else {
@@ -204,9 +197,6 @@ proof fn dropping_loses_nothing(
   require are_covered(starts, kept, pending, second)
     and is_closed(kept, pending, done, first, second)
   claim are_covered(starts, kept, rest, second) and is_closed(kept, rest, done, first, second)
-
-  permutation_has_same_items(rest + [dodge], pending)
-  prove every other in pending { other == dodge or rest.has(other) }
 }
 
 proof fn keeping_loses_nothing(
@@ -228,8 +218,6 @@ proof fn keeping_loses_nothing(
   claim are_covered(starts, kept + [dodge], after, second)
     and is_closed(kept + [dodge], after, done, first, second)
 
-  permutation_has_same_items(rest + [dodge], pending)
   permutation_has_same_items(after, rest + successors)
   prove every other in pending { other == dodge or after.has(other) }
-  prove every other in successors { after.has(other) }
 }

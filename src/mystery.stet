@@ -54,14 +54,12 @@ pub fn invent(level: Level, edit rng: random.Rng) -> Mystery {
   rng.shuffle(edit names)
   for count in 0..crash_count {
     invariant mystery.playtests.count(each => contains(each.actions, hidden)) == count
-    invariant every each in mystery.playtests { has_no_double(each.actions) }
 
     actions = mystery.play(level, mystery.outline(none, deck, edit rng), none, edit rng)
     mystery.playtests.push(Playtest { tester: names[rng.below(unlucky_count)], actions })
   }
 
   proof sequence.finishing_is_containing(hidden, [])
-  prove not contains([], hidden)
 
   // Each part gets its share of the near misses. The strays just wander.
   all_parts = parts.parts_of(hidden)
@@ -70,7 +68,6 @@ pub fn invent(level: Level, edit rng: random.Rng) -> Mystery {
     // The clean playtests follow the crashes, in the order that they're made.
     invariant mystery.playtests.size == crash_count + count
     invariant mystery.playtests.count(each => contains(each.actions, hidden)) == crash_count
-    invariant every each in mystery.playtests { has_no_double(each.actions) }
 
     // The first round gives each part a near miss, since no level has more parts than near misses.
     invariant every k in 0..min(count, all_parts.size) {

@@ -51,11 +51,7 @@ fn bits_where(is_set: fn(Size) -> Bool) -> u64 {
   claim every at in 0..64 { has_bit(result, at) == is_set(at) }
 
   var word: u64 = 0
-  proof zero_has_no_bits()
   for at in 0..64 {
-    invariant every bit in 0..64 { has_bit(word, bit) == (bit < at and is_set(bit)) }
-
-    proof set_bit_if(word, at, is_set(at))
     word |= if is_set(at) { u64(1) <<% at } else { 0 }
   }
 
