@@ -2,6 +2,7 @@
 
 ## Open questions about the spec
 - Does `w` count as leaving the notebook, after `u` has been refused? For now it doesn't, since Esc comes back to the same row, and a player may well check a theory before discarding it to make room. Esc and Enter in the notebook do leave it.
+- Is it a fair clue that legend's repeated action is commoner than the others? It never comes twice in a row now, but in about four cases of five it's the one that most often comes again after just one other action, as it was before. For now that stays.
 
 ## Rules that must always hold
 1. A session crashes exactly when it contains the hidden sequence, whether it came with the case, from a test run or with a rejected report.

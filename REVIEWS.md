@@ -1,4 +1,5 @@
 # Reviews
+The bug in `k` and questions 1, 8 and 9 have been fixed since, and the owner has settled the other questions as the game behaves. NOTES.md has the rules as they are today.
 
 ## 2027-01-09, at 83f1f6f
 One bug, which needs an unusual filter. I saw no wrong answer and no panic.
