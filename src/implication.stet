@@ -48,7 +48,7 @@ fn implies(first: [Step], second: [Step]) -> Bool {
   for done, step in first {
     invariant every dodge in dodges { is_real(dodge, done, first, second) }
 
-    // Any session that has got this far with the first is no further behind than one of the dodges.
+    // Any session that's this far with the first is at least as far with the second as some dodge.
     invariant covers_all(dodges, done, first, second)
 
     arrivals = dodges.map(dodge => dodge.followed_by(step.action, second, masks))

@@ -1,15 +1,16 @@
 // A session's progress through a short sequence, as the bits of one word, which is quick to follow
 // and to compare. Bit `done` is item `done` of the progress that the module sequence follows.
-import arrays
 import ./action { Action }
 import ./sequence { Step, has_reached, spoils }
 
 // For each action, the attempts that it takes a step further and those that it spoils. Nothing can
 // spoil the `safe` ones.
-pub data Masks { advanced: [u64; Action.all.size], spoiled: [u64; Action.all.size], safe: u64 }
+pub data Masks { advanced: List<u64>, spoiled: List<u64>, safe: u64 }
 
 pub spec fn Masks.are_for(self, steps: [Step]) -> Bool {
   steps.size < 64
+    and @advanced.size == Action.all.size
+    and @spoiled.size == Action.all.size
     and every done in 0..64 { has_bit(@safe, done) == is_safe(done, steps) }
     and every action: Action {
       every done in 0..64 {
@@ -33,13 +34,11 @@ pub fn Masks.of(steps: [Step]) -> Masks {
   claim result.are_for(steps)
 
   Masks {
-    advanced: arrays.map(
-      Action.all,
-      action => bits_where(done => done < steps.size and steps[done].action == action),
+    advanced: Action.all.map(
+      action => bits_where(done => done < steps.size and steps[done].action == action)
     ),
-    spoiled: arrays.map(
-      Action.all,
-      action => bits_where(done => 0 < done < steps.size and steps[done].without.has(action)),
+    spoiled: Action.all.map(
+      action => bits_where(done => 0 < done < steps.size and steps[done].without.has(action))
     ),
     safe: bits_where(
       done => done == steps.size or (done < steps.size and steps[done].without.is_empty())
@@ -59,6 +58,7 @@ fn bits_where(is_set: fn(Size) -> Bool) -> u64 {
 }
 
 pub fn Masks.advance(self, progress: u64, action: Action) -> u64 {
+  proved require @advanced.size == Action.all.size and @spoiled.size == Action.all.size
   claim every done in 0..64 {
     has_bit(result, done)
       == ((has_bit(progress, done - 1) and has_bit(@advanced[Int(action)], done - 1))
