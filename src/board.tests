@@ -2,10 +2,10 @@
 import ./action { Action }
 import ./compare
 import ./draft { Draft }
-import ./helpers { keys_of, model_contains, played, sequence_of, tokens_of }
+import ./helpers { keys_of, model_contains, played, sequence_of, token_of, tokens_of }
 import ./mystery { Level }
 import ./playing {
-  Player, backspace, down, escape, left, marks_on, nine_rivals, right, rows_of, up,
+  Player, backspace, delete, down, escape, home, left, marks_on, nine_rivals, right, rows_of, up,
 }
 
 // A Letter picks one of the case's own actions, so that filters often match some sessions.
@@ -69,14 +69,12 @@ fn Model.chips(self) -> Text {
   keys = @before + @after
   var chips = ""
   for at, key in keys.char_list() {
-    action = Action.from_key(key.lower_ascii()) else panic("no action has that key")
+    is_at_an_end = sequence_of(keys[..at]).is_empty() or sequence_of(keys[at..]).is_empty()
     chips += if at == @before.size { "┃" } else { " " }
-    chips += if key == action.key {
-      " {action.name} "
-    } else if sequence_of(keys[..at]).is_empty() or sequence_of(keys[at..]).is_empty() {
-      "(no {action.name})"
-    } else {
-      " no {action.name} "
+    chips += match token_of(key) {
+      :step(action) => " {action.name} "
+      :ban(action) if is_at_an_end => "(no {action.name})"
+      :ban(action) => " no {action.name} "
     }
   }
 
@@ -380,7 +378,7 @@ fn play(edit player: Player, edit model: Model, moves: [Move]) {
       :go_left => left
       :go_right => right
       :erase => backspace
-      :delete => "\x1b[3~"
+      :delete => delete
       :clear => "x"
       :next_list => "\t"
       :load(digit) => "{digit}"
@@ -400,7 +398,7 @@ fn play(edit player: Player, edit model: Model, moves: [Move]) {
       :clear => (model.before, model.after) = ("", "")
       :next_list => model.list = (model.list + 1) % 4
       :read_first => if model.lists()[model.list].first() is some(first) {
-        expect expect_page(player.press("\x1b[H\r"), edit model) == first
+        expect expect_page(player.press("{home}\r"), edit model) == first
         _ = player.press(escape)
       }
       :run_test(letters) => run_test(

@@ -1,7 +1,7 @@
 import ./app { App }
 import ./helpers { keys_of, model_contains, played, sequence_of }
 import ./mystery { Playtest }
-import ./playing { Player, backspace, down, escape, left, right }
+import ./playing { Player, backspace, command_keys, down, escape, right }
 
 // The bug is "horse, no save, map", and in these playtests a goose always comes with the horse.
 fn horse_case() -> Case {
@@ -197,30 +197,6 @@ test "no screen of an open case depends on its secrets, however close the filter
   expect player.app.notebook.theories().size == 2 + level.coincidences
 }
 
-const other_keys = [
-  "\r",
-  "\r",
-  "\r",
-  "\t",
-  "!",
-  "r",
-  "x",
-  "?",
-  "n",
-  "k",
-  "k",
-  "o",
-  "w",
-  "u",
-  "1",
-  "2",
-  down,
-  left,
-  right,
-  escape,
-  backspace,
-]
-
 test "no keys make an open case's screen depend on its secrets" (
   level: Level,
   number: u32,
@@ -229,7 +205,7 @@ test "no keys make an open case's screen depend on its secrets" (
   var player = Player.new(level, number)
   decoy = decoy_for(level)
   letters = keys_of(player.app.hunt.solution.steps) + "bCdFgH"
-  keys = letters.char_list().map(key => "{key}") + other_keys.map(key => Text(key))
+  keys = letters.char_list().map(key => "{key}") + command_keys
   for choice in choices.first_items(40) {
     if player.app.hunt.status is not :open { break }
     press_in_both(edit player, decoy, keys[choice % keys.size])

@@ -1,4 +1,4 @@
-import ./helpers { played, sequence_of, tokens_of }
+import ./helpers { played, sequence_of, token_of, tokens_of }
 
 // A capital is a ban, < and > move the cursor, - is Backspace and x is Delete.
 fn typed(keys: Str) -> Draft {
@@ -9,10 +9,7 @@ fn typed(keys: Str) -> Draft {
       '>' => draft.move_right()
       '-' => draft.backspace()
       'x' => draft.delete()
-      else => {
-        action = Action.from_key(key.lower_ascii()) else panic("no action has that key")
-        draft.insert(if key == action.key { :step(action) } else { :ban(action) })
-      }
+      else => draft.insert(token_of(key))
     }
   }
 

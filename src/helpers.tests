@@ -12,15 +12,19 @@ pub fn played(keys: Str) -> List<Action> {
   keys.char_list().map(key => Action.from_key(key) else panic("no action has that key"))
 }
 
+// An action's key is a step, and its capital is a ban.
+pub fn token_of(key: Char) -> Token {
+  action = Action.from_key(key.lower_ascii()) else panic("no action has that key")
+  if key == action.key { :step(action) } else { :ban(action) }
+}
+
 // "hSm" is mounting a horse and later opening the map, with no save in between.
 pub fn sequence_of(keys: Str) -> List<Step> {
   var steps = List<Step>(), without = List<Action>()
   for key in keys.chars {
-    action = Action.from_key(key.lower_ascii()) else panic("no action has that key")
-    if key == action.key {
-      steps.push(Step { action, without: replace(edit without, []) })
-    } else {
-      without.push(action)
+    match token_of(key) {
+      :step(action) => steps.push(Step { action, without: replace(edit without, []) })
+      :ban(action) => without.push(action)
     }
   }
 

@@ -9,11 +9,18 @@ import ./view
 pub const down = "\x1b[B"
 pub const up = "\x1b[A"
 pub const right = "\x1b[C"
-pub const home = "\x1b[H"
-pub const escape = "\x1b"
 pub const left = "\x1b[D"
+pub const home = "\x1b[H"
+pub const end = "\x1b[F"
+pub const escape = "\x1b"
 pub const backspace = "\x7f"
+pub const ctrl_h = "\x08"
 pub const delete = "\x1b[3~"
+
+// The keys for generated tests to choose from, besides their letters. Enter and k get more chances,
+// since most screens lie behind them.
+pub const command_keys: List<Text> = ["\r", "\r", "\r", "k", "k"]
+  + ["\t", "!", "r", "x", "?", "n", "o", "w", "u", "1", "2", down, left, right, escape, backspace]
 
 pub data Player { app: App, terminal: ui.Session }
 

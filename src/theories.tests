@@ -1,5 +1,5 @@
 import ./helpers { keys_of, sequence_of }
-import ./playing { Player, backspace, delete, down, escape, marks_on, rows_of, up }
+import ./playing { Player, backspace, ctrl_h, delete, down, escape, marks_on, rows_of, up }
 
 fn numbers(player: Player) -> List<Int> { player.app.notebook.theories().map(each => each.number) }
 
@@ -68,7 +68,7 @@ test "Enter loads the chosen theory, and returns to the board" {
 
 test "discarding a theory frees its number, and the others keep theirs" {
   var player = Player.with_three_theories()
-  rows = rows_of(player.press("o{down}" + each(backspace, delete, "\x08")))
+  rows = rows_of(player.press("o{down}" + each(backspace, delete, ctrl_h)))
   expect numbers(player) == [1, 3] and rows[2] == "3 trade, no jump, horse"
   expect player.press(escape) == player.press("2")
   expect player.press("xbk").contains("Kept as theory 2.")
@@ -122,7 +122,7 @@ test "a closed case's theories can be read, but not loaded or discarded" {
   debrief = player.frame_after("n\r{down}").runs()
   list = player.press("o")
   expect not list.contains("load") and not list.contains("discard")
-  expect player.press(each("\r", delete, backspace, "\x08", "1", "k")) == list
+  expect player.press(each("\r", delete, backspace, ctrl_h, "1", "k")) == list
   expect player.press("{down}{down}w").contains("Session #01") and player.press(escape) == list
   expect player.frame_after(escape).runs() == debrief
   expect player.app.filter.steps() == sequence_of("tJh")

@@ -2,7 +2,10 @@
 // map, and then mount a horse with no save in between.
 import ./action { Action }
 import ./helpers
-import ./playing { Player, backspace, down, escape, left, marks_on, right }
+import ./playing {
+  Player, backspace, command_keys, ctrl_h, delete, down, end, escape, home, left, marks_on, right,
+  up,
+}
 import ./sequence { Step }
 import ./story
 
@@ -159,39 +162,9 @@ test "the briefing fits on the screen, and leaves the filter alone" {
   expect player.press("\r") == board
 }
 
-const every_key = [
-  "m",
-  "h",
-  "S",
-  "g",
-  "x",
-  "r",
-  "!",
-  "n",
-  "?",
-  "q",
-  "\r",
-  "\r",
-  "\r",
-  "\t",
-  "mSh!\r",
-  down,
-  left,
-  right,
-  escape,
-  backspace,
-  "\x1b[A",
-  "\x1b[3~",
-  "\x1b[F",
-  "k",
-  "o",
-  "w",
-  "1",
-  "2",
-  "gkow",
-  "u",
-  "gko{backspace}",
-]
+// The longer ones get to screens that single keys seldom reach.
+const every_key: List<Text> =
+  command_keys + ["m", "h", "S", "g", "q", up, delete, end, "mSh!\r", "gkow", "gko{backspace}"]
 
 test "no keys at any size crash the game, change a session or reveal an open case" (
   choices: List<u8>,
@@ -218,7 +191,7 @@ test "no keys at any size crash the game, change a session or reveal an open cas
 test "keys that arrive together do what they do one at a time" (choices: List<u8>) {
   // Without q, since keys that arrive behind a quit are rightly dropped.
   keys = choices.first_items(30)
-    .map(choice => Text(every_key[choice % every_key.size]))
+    .map(choice => every_key[choice % every_key.size])
     .filter(key => key != "q")
   var steady = Player.new(), hasty = Player.new()
   for key in keys { _ = steady.press(key) }
@@ -415,21 +388,21 @@ test "Down goes back to the list once the report's dialog has closed" {
   var player = Player.new()
 
   // The report is called off, rejected or accepted.
-  _ = player.press(each("mh!{escape}", "mh!\r{escape}\x1b[H", "mSh!\r"))
+  _ = player.press(each("mh!{escape}", "mh!\r{escape}{home}", "mSh!\r"))
   _ = player.press(down)
   expect player.app.selected == 1
 }
 
 test "Backspace erases on a terminal that sends it as Ctrl-H" {
   var player = Player.new()
-  _ = player.press("hm\x08")
+  _ = player.press("hm{ctrl_h}")
   expect player.app.filter.actions() == [:horse]
 }
 
 // Each key that terminals don't agree on, as the other tests send it and as it may also arrive.
 const spellings: List<(Str, Str)> = [
-  (backspace, "\x08"),
-  ("\x1b[A", "\x1bOA"),
+  (backspace, ctrl_h),
+  (up, "\x1bOA"),
   (down, "\x1bOB"),
   (right, "\x1bOC"),
   (left, "\x1bOD"),

@@ -1,6 +1,6 @@
 // Times k in the built program, which has to answer within a second whatever the notebook holds.
 import random
-import ./terminal { Game }
+import ./terminal { Game, backspace, escape }
 
 fn keep(edit game: Game, keys: Str, answer: Str) {
   game.type_on_board("x{keys}")
@@ -14,8 +14,8 @@ fn keep(edit game: Game, keys: Str, answer: Str) {
 fn compare_with_nine(edit game: Game, theories: [Text], filter: Str) {
   for at, keys in theories { keep(edit game, keys, "Kept as theory {at + 1}.") }
   keep(edit game, filter, "the notebook is full")
-  game.press("o" + "\x7f".repeat(9), until: "The notebook is empty")
-  game.press("\x1b", until: "Sessions")
+  game.press("o" + backspace.repeat(9), until: "The notebook is empty")
+  game.press(escape, until: "Sessions")
 }
 
 fn drawn(count: Size, letters: Str, edit rng: random.Rng) -> Text {

@@ -1,6 +1,6 @@
 // Types into the built program, and checks what it draws. It plays a random case, with the longest
 // theories, and with a filter, a test run and a report far longer than any real ones.
-import ./terminal { Game }
+import ./terminal { Game, backspace, escape }
 
 fn main() {
   var game = Game.start()
@@ -13,9 +13,9 @@ fn main() {
     game.press("\r", until: "misses 24 crashes")
   }
 
-  game.press("\x7fBbk", until: "could tell this from theory 9")
+  game.press("{backspace}Bbk", until: "could tell this from theory 9")
   game.press("o", until: "9 horse, no save, map")
-  game.press("\x7f".repeat(12), until: "The notebook is empty")
+  game.press(backspace.repeat(12), until: "The notebook is empty")
   game.press("u".repeat(9), until: "Theory 1 is back.")
   game.press("u", until: "nothing to bring back")
   game.press("w", until: "Theory 1 is ruled out")
@@ -32,6 +32,6 @@ fn main() {
   game.press("\r!\r", until: "Report rejected")
   game.press("\rn\r", until: "Why each part matters")
   game.press("o", until: "wrong")
-  game.press("\x1b", until: "Why each part matters")
+  game.press(escape, until: "Why each part matters")
   game.quit("q")
 }

@@ -4,6 +4,9 @@ import settings
 import tasks
 import extra/tui
 
+pub const escape = "\x1b"
+pub const backspace = "\x7f"
+
 // `screen` is a terminal emulator, which plays the program's output.
 pub type Game { child: exec.Child, screen: tui.Pane }
 
