@@ -1,15 +1,14 @@
-// Plays generated moves, and compares what's drawn after each with a plain model of the game.
+// Plays generated moves, and compares what's drawn after each with the model in model.tests.
 import ./action { Action }
-import ./compare
 import ./draft { Draft }
-import ./helpers { keys_of, model_contains, played, sequence_of, token_of, tokens_of }
+import ./helpers { keys_of, model_contains, played, sequence_of, tokens_of }
+import ./model { Letter, Model, outcome }
 import ./mystery { Level }
 import ./playing {
   Player, backspace, delete, down, escape, home, left, marks_on, nine_rivals, right, rows_of, up,
 }
+import ./sequence { Step }
 
-// A Letter picks one of the case's own actions, so that filters often match some sessions.
-type Letter = u8
 type Digit = Int where 0 <= it <= 9
 
 type Move =
@@ -30,110 +29,6 @@ type Move =
   | discard(u8)
   | bring_back
   | make_room(u8)  // Presses u, discards a theory and presses u again, all in one visit.
-
-type Model {
-  hidden: List<Step>,
-  sessions: List<List<Action>>,
-  before: Text = "",  // The keys of the filter, on either side of the cursor.
-  after: Text = "",
-  list: Size = 0,
-  runs_left: Size = 4,
-  stars: Size = 3,
-  suspects: List<List<Step>>,
-  theories: Map<Int, List<Step>> = Map(),
-  discards: List<(Int, List<Step>)> = [],  // The next to come back is first.
-}
-
-fn Model.of(player: Player) -> Model {
-  solution = player.solution()
-  Model {
-    hidden: solution.steps,
-    suspects: [solution.steps] + solution.coincidences.map(each => each.rival(solution.steps)),
-    sessions: player.app.hunt.sessions.map(each => each.actions),
-  }
-}
-
-fn Model.key(self, letter: Letter) -> Char {
-  actions = @hidden.flat_map(step => step.without + [step.action]) + [Action.bell]
-  actions[letter % actions.size].key
-}
-
-fn Model.filter(self) -> List<Step> {
-  var steps = sequence_of(@before + @after)
-  if not steps.is_empty() { steps[0].without = [] }
-  steps
-}
-
-// The filter as it's drawn. A ban that lacks a step on either side is in parentheses.
-fn Model.chips(self) -> Text {
-  keys = @before + @after
-  var chips = ""
-  for at, key in keys.char_list() {
-    is_at_an_end = sequence_of(keys[..at]).is_empty() or sequence_of(keys[at..]).is_empty()
-    chips += if at == @before.size { "┃" } else { " " }
-    chips += match token_of(key) {
-      :step(action) => " {action.name} "
-      :ban(action) if is_at_an_end => "(no {action.name})"
-      :ban(action) => " no {action.name} "
-    }
-  }
-
-  chips + if @after.is_empty() { "┃" } else { " " }
-}
-
-fn Model.crashed(self, index: Size) -> Bool { model_contains(@sessions[index], @hidden) }
-
-fn Model.is_match(self, index: Size) -> Bool { model_contains(@sessions[index], @filter()) }
-
-// The matching, left out, unexplained and crashed sessions, newest first.
-fn Model.lists(self) -> List<List<Int>> {
-  all = List.filled_by(@sessions.size, index => index).reversed()
-  (matching, crashes) =
-    (all.filter(index => @is_match(index)), all.filter(index => @crashed(index)))
-  left_out = all.filter(index => not matching.has(index))
-  [matching, left_out, all.filter(index => matching.has(index) != crashes.has(index)), crashes]
-}
-
-fn Model.numbers(self) -> List<Int> { @theories.keys().sorted() }
-
-fn Model.ruled_out_by(self, number: Int) -> Size? {
-  @sessions.find_where(
-    actions => model_contains(actions, @theories[number]) != model_contains(actions, @hidden)
-  )
-}
-
-fn Model.fitting(self) -> List<Int> { @numbers().filter(number => @ruled_out_by(number) is none) }
-
-fn Model.twin_of(self, steps: [Step]) -> Int? {
-  @numbers().first_where(number => compare.find_disagreement(@theories[number], steps) is none)
-}
-
-// A theory's two rows in the notebook.
-fn Model.entry(self, number: Int) -> List<Text> {
-  steps = @theories[number]
-  pieces = steps.flat_map(step => step.without.map(ban => "no {ban.name}") + ["{step.action.name}"])
-  counts = [true, false].map(crashed => {
-    group = @sessions.filter(actions => model_contains(actions, @hidden) == crashed)
-    "{group.count(actions => model_contains(actions, steps))} of {group.size}"
-  })
-
-  standing: Text = if @ruled_out_by(number) is some(index) {
-    "ruled out by #{(index + 1).zero_pad(2)}"
-  } else {
-    "fits"
-  }
-
-  ["{number} {pieces.join(", ")}", "{counts[0]} crashed {counts[1]} clean {standing}"]
-}
-
-fn Model.row(self, index: Size) -> Text {
-  keys = @sessions[index].map(action => "{action.key}").join(" ")
-  "#{(index + 1).zero_pad(2)} {outcome(@crashed(index))} {keys}"
-}
-
-fn outcome(crashed: Bool) -> Str {
-  if crashed { "CRASH" } else { "clean" }
-}
 
 // The words of a row of the list, without its author.
 fn row_words(text: Str) -> Text {
@@ -318,11 +213,6 @@ fn bring_back(edit player: Player, edit model: Model) {
     expect screen.contains("It was theory {was},") == (number != was)
     expect model.numbers()[player.app.chosen] == number
   }
-}
-
-// A test run is selected, on the next list that has it.
-fn Model.turn_to(edit self, index: Size) {
-  while not @lists()[@list].has(index) { @list = (@list + 1) % 4 }
 }
 
 fn run_test(edit player: Player, edit model: Model, extra: Str) {
