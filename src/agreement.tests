@@ -25,10 +25,15 @@ type Move =
   | report
   | keep
   | keep_suspect(u8)  // Types the bug or one of its rivals, and keeps that.
+  | step_and_keep(Letter)
   | load(Digit)
   | discard(u8)
   | bring_back
-  | make_room(u8)  // Presses u, discards a theory and presses u again, all in one visit.
+  | make_room(u8)     // Presses u, discards a theory and presses u again, all in one visit.
+  | visit(List<u8?>)  // Presses any keys in one visit, as `visit_notebook` reads them.
+
+type NotebookMove = Move
+  where it is :step_and_keep(_) | :discard(_) | :bring_back | :make_room(_) | :visit(_)
 
 // The words of a row of the list, without its author.
 fn row_words(text: Str) -> Text {
@@ -234,12 +239,11 @@ fn run_test(edit player: Player, edit model: Model, extra: Str) {
   _ = player.press(escape)
 }
 
-// Returns whether the report was accepted.
-fn report(edit player: Player, edit model: Model) -> Bool {
+fn report(edit player: Player, edit model: Model) {
   filter = model.filter()
   dialog = player.press("!")
   expect dialog.contains("File this") == not filter.is_empty()
-  if filter.is_empty() { return false }
+  if filter.is_empty() { return }
   for at, step in filter { expect dialog.contains(" {at + 1}. {step.action.phrase}") }
   expect dialog.count("don't ") == filter.sum(step => Set.of(step.without).size)
 
@@ -247,7 +251,8 @@ fn report(edit player: Player, edit model: Model) -> Bool {
   page = player.press("\r")
   if page.contains("Report accepted") {
     expect overlooked.is_empty()
-    return true
+    model.is_solved = true
+    return
   }
 
   expect filter != model.hidden and page.contains("Report rejected")
@@ -257,59 +262,70 @@ fn report(edit player: Player, edit model: Model) -> Bool {
   expect_news(page, model, fitted)
   (model.list, model.stars) = (2, max(model.stars - 1, 1))
   _ = player.press(escape)
-  false
 }
 
+// Makes the move in both the game and the model, and checks any screen that it passes through.
+fn make_move(edit player: Player, edit model: Model, move: Move) {
+  keys: Text = match move {
+    :step(letter) | :step_and_keep(letter) => "{model.key(letter)}"
+    :ban(letter) => "{model.key(letter).upper_ascii()}"
+    :go_left => left
+    :go_right => right
+    :erase => backspace
+    :delete => delete
+    :clear => "x"
+    :next_list => "\t"
+    :load(digit) => "{digit}"
+    :keep_suspect(choice) => "x" + keys_of(model.suspects[choice % model.suspects.size])
+    :read_first | :run_test(_) | :report | :keep => ""
+    :discard(_) | :bring_back | :make_room(_) | :visit(_) => ""
+  }
+
+  _ = player.press(keys)
+  match move {
+    :step(_) | :ban(_) => model.before += keys
+    :go_left => if model.before.pop() is some(key) { model.after = "{key}{model.after}" }
+    :go_right | :delete => if not model.after.is_empty() {
+      if move is :go_right { model.before += model.after[..1] }
+      model.after = Text(model.after[1..])
+    }
+    :erase => _ = model.before.pop()
+    :clear => (model.before, model.after) = ("", "")
+    :next_list => model.list = (model.list + 1) % 4
+    :read_first => if model.lists()[model.list].first() is some(first) {
+      expect expect_page(player.press("{home}\r"), edit model) == first
+      _ = player.press(escape)
+    }
+    :run_test(letters) => run_test(
+      edit player,
+      edit model,
+      letters.first_items(6).map(letter => "{model.key(letter)}").join(""),
+    )
+    :report => report(edit player, edit model)
+    :keep => keep(edit player, edit model)
+    :keep_suspect(_) => {
+      (model.before, model.after) = (Text(keys[1..]), "")
+      keep(edit player, edit model)
+    }
+    :step_and_keep(_) => {
+      model.before += keys
+      keep(edit player, edit model)
+    }
+    :load(digit) => if model.theories.get(digit) is some(steps) {
+      (model.before, model.after) = (keys_of(steps), "")
+    }
+    :discard(choice) => visit_notebook(edit player, edit model, [choice])
+    :bring_back => visit_notebook(edit player, edit model, [none])
+    :make_room(choice) => visit_notebook(edit player, edit model, [none, choice, none])
+    :visit(presses) => visit_notebook(edit player, edit model, presses.first_items(6))
+  }
+}
+
+// Reads the board and the whole notebook after each move, until the case is solved.
 fn play(edit player: Player, edit model: Model, moves: [Move]) {
   for move in moves {
-    keys: Text = match move {
-      :step(letter) => "{model.key(letter)}"
-      :ban(letter) => "{model.key(letter).upper_ascii()}"
-      :go_left => left
-      :go_right => right
-      :erase => backspace
-      :delete => delete
-      :clear => "x"
-      :next_list => "\t"
-      :load(digit) => "{digit}"
-      :keep_suspect(choice) => "x" + keys_of(model.suspects[choice % model.suspects.size])
-      :read_first | :run_test(_) | :report | :keep | :discard(_) | :bring_back | :make_room(_) => ""
-    }
-
-    _ = player.press(keys)
-    match move {
-      :step(_) | :ban(_) => model.before += keys
-      :go_left => if model.before.pop() is some(key) { model.after = "{key}{model.after}" }
-      :go_right | :delete => if not model.after.is_empty() {
-        if move is :go_right { model.before += model.after[..1] }
-        model.after = Text(model.after[1..])
-      }
-      :erase => _ = model.before.pop()
-      :clear => (model.before, model.after) = ("", "")
-      :next_list => model.list = (model.list + 1) % 4
-      :read_first => if model.lists()[model.list].first() is some(first) {
-        expect expect_page(player.press("{home}\r"), edit model) == first
-        _ = player.press(escape)
-      }
-      :run_test(letters) => run_test(
-        edit player,
-        edit model,
-        letters.first_items(6).map(letter => "{model.key(letter)}").join(""),
-      )
-      :report => if report(edit player, edit model) { return }
-      :keep => keep(edit player, edit model)
-      :keep_suspect(_) => {
-        (model.before, model.after) = (Text(keys[1..]), "")
-        keep(edit player, edit model)
-      }
-      :load(digit) => if model.theories.get(digit) is some(steps) {
-        (model.before, model.after) = (keys_of(steps), "")
-      }
-      :discard(choice) => visit_notebook(edit player, edit model, [choice])
-      :bring_back => visit_notebook(edit player, edit model, [none])
-      :make_room(choice) => visit_notebook(edit player, edit model, [none, choice, none])
-    }
-
+    make_move(edit player, edit model, move)
+    if model.is_solved { return }
     expect_board(edit player, model)
     expect_notebook(edit player, model)
   }
@@ -375,11 +391,9 @@ test "the notebook agrees with the model through a whole case" {
   expect player.app.hunt.status is :solved
 }
 
-type Shuffle = keep(Letter) | discard(u8) | bring_back | make_room(u8) | visit(List<u8?>)
-
 // Generated moves seldom bring a theory back after its number was taken. These start from a
 // notebook that's nearly full, so they also reach one that has no number left.
-test "keeping, discarding and bringing back agree with the model" (shuffles: List<Shuffle>) {
+test "keeping, discarding and bringing back agree with the model" (moves: List<NotebookMove>) {
   set_time_limit(120s)
   var player = Player.new(:senior, 8131)
   var model = Model.of(player)
@@ -388,19 +402,8 @@ test "keeping, discarding and bringing back agree with the model" (shuffles: Lis
     model.theories[at + 1] = sequence_of(keys)
   }
 
-  for shuffle in shuffles.first_items(30) {
-    match shuffle {
-      :keep(letter) => {
-        model.before += "{model.key(letter)}"
-        _ = player.press("{model.key(letter)}")
-        keep(edit player, edit model)
-      }
-      :discard(choice) => visit_notebook(edit player, edit model, [choice])
-      :bring_back => visit_notebook(edit player, edit model, [none])
-      :make_room(choice) => visit_notebook(edit player, edit model, [none, choice, none])
-      :visit(keys) => visit_notebook(edit player, edit model, keys.first_items(6))
-    }
-
+  for move in moves.first_items(30) {
+    make_move(edit player, edit model, move)
     expect player.app.notebook.theories().map(each => (Int(each.number), each.steps))
       == model.numbers().map(number => (number, model.theories[number]))
   }

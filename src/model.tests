@@ -17,6 +17,7 @@ pub data Model {
   list: Size = 0,
   runs_left: Size = 4,
   stars: Size = 3,
+  is_solved: Bool = false,
   suspects: List<List<Step>>,
   theories: Map<Int, List<Step>> = Map(),
   discards: List<(Int, List<Step>)> = [],  // The next to come back is first.
