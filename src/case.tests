@@ -1,5 +1,5 @@
 import ./app { App }
-import ./helpers { keys_of, model_contains, played, sequence_of }
+import ./helpers { keys_of, model_contains, model_unbanned, played, sequence_of }
 import ./mystery { Playtest }
 import ./playing { Player, backspace, command_keys, down, escape, right }
 
@@ -102,7 +102,7 @@ test "the evidence for a part is a session that gets only that part wrong, if th
 test "the evidence for a step never has all the steps in order" {
   set_time_limit(120s)
   hunt = Case.new(each(Level.all), each(1..=400))
-  unbanned = hunt.solution.steps.map(step => Step { action: step.action })
+  unbanned = model_unbanned(hunt.solution.steps)
   for evidence in hunt.solution.evidence {
     if evidence.part is :step(_) {
       expect not model_contains(hunt.sessions[evidence.session].actions, unbanned)

@@ -58,6 +58,10 @@ fn goes_on(actions: [Action], steps: [Step]) -> Bool {
   false
 }
 
+pub fn model_unbanned(steps: [Step]) -> List<Step> {
+  steps.map(step => Step { action: step.action })
+}
+
 // Some action comes twice in a row.
 pub fn has_a_double(actions: [Action]) -> Bool {
   for at in 1..actions.size {

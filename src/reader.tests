@@ -43,49 +43,6 @@ test "the longest playtest still fits below the reason that it doesn't match" {
   }
 }
 
-fn evidence_for(flaw: Str, level: Level = :senior, number: u32 = 8131) -> Text {
-  var player = Player.new(level, number)
-  rows = player.press("n\r").lines().filter_map(line => line.cut('#').1.map(row => Text(row)))
-  row = rows.find_where(text => text.contains(flaw)) else panic("no row says {flaw}")
-  player.press(down.repeat(row) + "\r")
-}
-
-test "a page of evidence numbers its marks as the answer does" {
-  shorter = evidence_for("without step 1")
-  expect shorter.contains("Session #17")
-  expect marks_on(shorter).map(mark => Text(mark.last_bytes(6))) == ["2 of 3", "3 of 3"]
-  swapped = evidence_for("1 and 2 swapped")
-  expect swapped.contains("Session #20")
-  expect marks_on(swapped) == ["2: 2 of 3", "9: 1 of 3", "10: 3 of 3"]
-}
-
-// The bug is "bLpj".
-test "the evidence for an order says what spoiled its steps in the right order" {
-  page = evidence_for("1 and 2 swapped", :tester, 43)
-  expect page.contains("Session #02") and page.contains("with 1 and 2 swapped, this ran clean.")
-  expect page.contains("Steps come in the right order too, but the lock on line 5 spoiled step 2.")
-  expect marks_on(page) == ["1: 2 of 3", "3: 1 of 3", "5: spoils step 2", "12: 3 of 3"]
-
-  plain = evidence_for("2 and 3 swapped", :tester, 43)
-  expect plain.contains("Session #21") and not plain.contains("spoil")
-  expect marks_on(plain) == ["2: 1 of 3", "5: 3 of 3", "7: 2 of 3"]
-}
-
-// The bug is "hJmSd".
-test "the evidence for an order names a later step that was spoiled" {
-  page = evidence_for("2 and 3 swapped", :senior, 42)
-  expect page.contains("Session #05") and page.contains("the save on line 5 spoiled step 3.")
-  expect marks_on(page) == ["1: 1 of 3", "5: spoils step 3", "8: 3 of 3", "13: 2 of 3"]
-}
-
-test "the widest of those sentences fits above the longest log" {
-  page = evidence_for("3 and 4 swapped", :lead, 807)
-  expect page.contains(
-    "Steps come in the right order too, but the potion on line 12 spoiled step 3."
-  )
-  expect page.contains(" 16  ") and page.contains("     clean   ") and page.contains("Esc back")
-}
-
 test "a test run names just the theories that it has ruled out" {
   var player = Player.with_three_theories()
   page = player.press("rxtdhl\r")

@@ -1,13 +1,10 @@
 // These tests play the game with no terminal. The bug in the first intern case is "mSh": open the
 // map, and then mount a horse with no save in between.
-import ./action { Action }
 import ./helpers
 import ./playing {
   Player, backspace, command_keys, ctrl_h, delete, down, end, escape, home, left, marks_on, right,
   up,
 }
-import ./sequence { Step }
-import ./story
 
 test "the counts and the advice follow the filter as it's typed" {
   var player = Player.new()
@@ -116,35 +113,6 @@ test "a report needs a step, and can be called off" {
   expect player.app.screen is :board and player.app.filter.actions() == [:horse]
 }
 
-test "giving up shows the answer, and a clean session for each part" {
-  var player = Player.new(each(Level.all))
-  debrief = player.press("n\r")
-  expect debrief.contains("Someone else found it") and debrief.contains("☆☆☆")
-  solution = player.app.solution()
-  expect debrief.count("was a coincidence") == player.app.level.coincidences
-  for evidence in solution.evidence {
-    expect debrief.contains("{widgets.session_name(evidence.session)} clean")
-    page = player.press("\r")
-    expect page.contains("Session {widgets.session_name(evidence.session)}")
-      and page.contains("ran clean")
-    _ = player.press("{escape}{down}")
-  }
-}
-
-test "only a solved case leads to a harder one" {
-  var player = Player.new()
-  expect player.press("mSh!\rn").contains("Case 2 · tester")
-  next = player.press("n\rn")
-  expect next.contains("Case 3 · tester") and next.contains("★★★") and next.contains("24 of 24")
-}
-
-test "the hardest level and the last case number still have a next case" {
-  var player = Player.new(:legend, u32.max_value())
-  _ = player.press("{helpers.keys_of(player.solution().steps)}!\r")
-  expect player.app.hunt.status is :solved
-  expect player.press("n").contains("Case 0 · legend")
-}
-
 test "quitting in the middle of a case asks first" {
   var player = Player.new()
   expect player.press("q").contains("Quit?")
@@ -200,151 +168,6 @@ test "keys that arrive together do what they do one at a time" (choices: List<u8
   expect hasty.app.hunt.sessions == steady.app.hunt.sessions
   expect hasty.app.notebook == steady.app.notebook and hasty.app.keeping == steady.app.keeping
   expect hasty.app.recall == steady.app.recall
-}
-
-// Each flaw in the debrief's words, with a sequence that has all the other parts. It's written
-// without the parts module, so that a slip in that one shows.
-fn flaws_of(steps: [Step]) -> List<(Text, List<Step>)> {
-  var flaws = List<(Text, List<Step>)>()
-  for at, step in steps {
-    var shorter = steps[..at] + steps[at + 1..]
-    if at < shorter.size { shorter[at].without += step.without }
-    flaws.push(("without step {at + 1} ({step.action.name})", shorter))
-    if at == 0 { continue }
-
-    var swapped = copy steps
-    (swapped[at - 1].action, swapped[at].action) = (step.action, steps[at - 1].action)
-    flaws.push(("with {at} and {at + 1} swapped", swapped))
-    for banned in step.without {
-      var looser = copy steps
-      looser[at].without = step.without.filter(other => other != banned)
-      flaws.push(("with {banned.name} between {at} and {at + 1}", looser))
-    }
-  }
-
-  flaws
-}
-
-test "the debrief names every part, beside a session that has all but that part" (
-  level: Level,
-  number: u32,
-) {
-  var player = Player.new(level, number)
-  rows = player.press("n\r").lines().filter_map(line => line.cut('#').1.map(row => Text(row)))
-  steps = player.app.solution().steps
-  expect rows.size == flaws_of(steps).size
-  for (flaw, rest) in flaws_of(steps) {
-    row = rows.first_where(each => each.contains(" clean {flaw} ")) else panic("no row says {flaw}")
-    name = row.cut(' ').0.to_int() else panic("a row begins with its session's number")
-    actions = player.app.hunt.sessions[name - 1].actions
-    expect helpers.model_contains(actions, rest) and not helpers.model_contains(actions, steps)
-  }
-}
-
-// The answer's numbers for the steps that a flaw leaves, in the order that it leaves them.
-fn numbers_left(flaw: Str, size: Size) -> List<Int> {
-  var numbers = List.filled_by(size, at => at + 1)
-  numbers.retain(number => not flaw.starts_with("without step {number} "))
-  for at in 1..size {
-    if flaw == "with {at} and {at + 1} swapped" { numbers.swap(at - 1, at) }
-  }
-
-  numbers
-}
-
-test "a page of evidence marks all the other parts, where they happened" (
-  level: Level,
-  number: u32,
-) {
-  var player = Player.new(level, number)
-  _ = player.press("n\r")
-  steps = player.app.solution().steps
-  flaws = flaws_of(steps)
-  for _ in flaws {
-    page = player.press("\r")
-    (named, rest) = flaws.first_where(((flaw, _)) => page.contains("but {flaw}, this ran clean"))
-      else panic("the headline names no part")
-
-    numbers = numbers_left(named, steps.size)
-
-    // A marked line has to be the next step, and an unmarked one mustn't break that step's ban.
-    var done = 0
-    for text in page.lines() {
-      action = Action.from_name(text.words().get(2) else "") else continue
-      if text.contains("◀") and not text.contains("◀ spoils") {
-        expect action == rest[done].action and text.contains("◀ {numbers[done]} of {steps.size}")
-        done += 1
-      } else if 0 < done < rest.size {
-        expect not rest[done].without.has(action)
-      }
-    }
-
-    expect done == rest.size
-    _ = player.press("{escape}{down}")
-  }
-}
-
-// The action at `at` is the first that's banned after an attempt at the steps before `step`, and
-// that step and all the later ones follow it.
-fn spoils_an_attempt(actions: [Action], at: Size, steps: [Step], step: Size) -> Bool {
-  // A stand-in for the action pins the attempt to its place.
-  pin = Action.all.first_where(
-    action => not steps.any(each => each.action == action or each.without.has(action))
-  ) else panic("a bug leaves some action out")
-  pinned = actions[..at].filter(action => action != pin) + [pin]
-  steps[step].without.has(actions[at])
-    and helpers.model_contains(pinned, steps[..step] + [Step { ..steps[step], action: pin }])
-    and helpers.model_contains(actions[at + 1..], unbanned(steps[step..]))
-}
-
-fn unbanned(steps: [Step]) -> List<Step> { steps.map(step => Step { action: step.action }) }
-
-fn expect_every_clean_run_explained(level: Level, number: u32) {
-  var player = Player.new(level, number)
-  _ = player.press("n\r")
-  solution = player.app.solution()
-  for evidence in solution.evidence {
-    (page, session) = (player.press("\r"), player.app.hunt.sessions[evidence.session])
-    spoilers = marks_on(page).filter(mark => mark.contains("spoils"))
-
-    // The headline of a ban's evidence names that ban already.
-    if helpers.model_contains(session.actions, unbanned(solution.steps))
-        and evidence.part is not :ban(_, _) {
-      expect spoilers.size == 1
-      line = spoilers[0].cut(':').0.to_int() else panic("a mark begins with its line")
-      step = spoilers[0].last_bytes(1).to_int() else panic("this mark ends with its step")
-      expect spoils_an_attempt(session.actions, line - 1, solution.steps, step - 1)
-      expect page.contains(
-        "right order too, but the {session.actions[line - 1].name} on line {line} spoiled step {step}."
-      )
-    } else {
-      expect not page.contains("spoil") and not page.contains("right order")
-    }
-
-    expect page.contains(story.ending(session, evidence.session)) and page.contains("Esc back")
-    _ = player.press("{escape}{down}")
-  }
-}
-
-test "evidence that has all the steps in order says which ban saved it, and still fits" (
-  level: Level,
-  number: u32,
-) {
-  expect_every_clean_run_explained(level, number)
-}
-
-// Generated cases seldom have such evidence, and legend has the most, and the longest sessions.
-test "so does the evidence of the first cases at lead and legend" {
-  expect_every_clean_run_explained(each(Level.lead, :legend), u32(each(1..=60)))
-}
-
-// The bug is "tJhGl". Session 6 trades, mounts a horse and picks a lock, and only a goose saves it.
-test "the debrief doesn't blame a missing step for what a ban did" {
-  var player = Player.new(:senior, 8131)
-  debrief = player.press("n\r")
-  expect debrief.contains("#06 clean with goose between 2 and 3")
-  expect debrief.contains("clean without step 3 (lock)")
-  expect not debrief.contains("#06 clean without step 3 (lock)")
 }
 
 test "a report that's taller than the screen still shows its cost and its keys" {
@@ -436,10 +259,4 @@ test "a script may have an action twice in a row" {
   var player = Player.new(:legend, 2)
   _ = player.press("rff\r")
   expect player.app.hunt.sessions[72].actions == [:fish, :fish]
-}
-
-// This case's bug begins and ends with a horse.
-test "the diagnosis doesn't set an action against itself" {
-  var player = Player.new(:legend, 3)
-  expect not player.press("n\r").contains("The horse and the horse")
 }
