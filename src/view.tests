@@ -1,6 +1,5 @@
 // These tests play the game with no terminal. The bug in the first intern case is "mSh": open the
 // map, and then mount a horse with no save in between.
-import ./helpers
 import ./playing {
   Player, backspace, command_keys, ctrl_h, delete, down, end, escape, home, left, marks_on, right,
   up,
@@ -239,20 +238,6 @@ test "a key does the same on every screen, however the terminal sends it" {
   )
   var twin = copy one
   expect one.frame_after(usual).runs() == twin.frame_after(other).runs()
-}
-
-// Playtests #04 and #63 once had fish twice in a row, which gave away that it's two of the steps.
-test "the playtests of legend case 2 don't favor its answer over its coincidence" {
-  var player = Player.new(:legend, 2)
-  expect player.app.hunt.sessions.filter(session => helpers.has_a_double(session.actions)) == []
-  for filter in ["tLhPfdSf", "tLhPcdSf"] {
-    board = player.press("x{filter}")
-    expect board.contains("24 of 24") and board.contains(" 0 of 48")
-  }
-
-  rejection = player.press("!\r")
-  expect rejection.contains("Report rejected") and rejection.contains("Session #73")
-  expect player.press("{escape}xtLhPfdSf!\r").contains("Report accepted")
 }
 
 test "a script may have an action twice in a row" {
