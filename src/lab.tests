@@ -1,4 +1,30 @@
-import ./playing { Player, escape, nine_rivals, rows_of }
+import ./playing { Player, escape, left, nine_rivals, rows_of }
+
+test "a test run starts from the filter's steps, and joins the counts" {
+  var player = Player.new()
+  expect player.press("mShr").contains(" map   horse ┃")
+  result = player.press("\r")
+  expect result.contains("Test run") and result.contains("CRASH") and result.contains("●●●○")
+  expect player.press(escape).contains("25 of 25")
+
+  expect player.press("r{left}s\r").contains("doesn't have your steps, and it ran clean")
+  expect player.press(escape).contains("0 of 49")
+  expect player.app.listing()[player.app.selected] == 73
+}
+
+test "a canceled or empty script costs no run, and a fifth is refused" {
+  var player = Player.new()
+  expect player.press("r\r").contains("Request a test run")
+  expect player.press("h{escape}").contains("●●●●")
+  expect player.press("rh\r\r".repeat(4) + "r").contains("○○○○")
+  expect player.app.screen is :board and player.app.hunt.sessions.size == 76
+}
+
+test "a script may have an action twice in a row" {
+  var player = Player.new(:legend, 2)
+  _ = player.press("rff\r")
+  expect player.app.hunt.sessions[72].actions == [:fish, :fish]
+}
 
 const warning = "this run can't tell them apart"
 

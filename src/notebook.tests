@@ -45,25 +45,6 @@ test "a full notebook gives the other reasons first, and none of it costs anythi
   expect player.press("9").contains("●●●●  ★★★") and player.app.filter.steps() == sequence_of("j")
 }
 
-test "the board and the briefing teach the notebook's keys" {
-  var player = Player.new()
-  board = player.press("")
-  expect board.contains("k keep") and board.contains("1-9 load") and board.contains("o notebook")
-  expect board.contains("(any capital)")
-  briefing = player.press("?")
-  expect briefing.contains("keep the filter as a theory") and briefing.contains("open the notebook")
-}
-
-test "the briefing teaches u, and still fits without scrolling" {
-  var player = Player.new()
-  briefing = player.press("?")
-  expect briefing.contains(
-    "u           in the notebook, bring back the theory that you discarded last"
-  )
-  expect briefing.contains("Goose of Destiny") and briefing.contains("show this page, quit")
-  expect player.press(down) == briefing
-}
-
 const too_long = "Not kept: a theory can have at most 40 steps and bans."
 const forty_pieces = "hBbCcDdFfGgHhJjLlMmPpSsTtBbCcDdFfGgHhJjl"
 

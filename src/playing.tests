@@ -24,6 +24,8 @@ pub const command_keys: List<Text> = ["\r", "\r", "\r", "k", "k"]
 
 pub data Player { app: App, terminal: ui.Session }
 
+// The bug in the first intern case is "mSh": open the map, and then mount a horse with no save in
+// between.
 pub fn Player.new(level: Level = :intern, number: u32 = 1, size: (Int, Int) = (80, 24)) -> Player {
   Player { app: App.new(level, number), terminal: ui.Session.new(size) }
 }

@@ -1,7 +1,30 @@
-// Unless they name another, these tests read sessions of senior case 8131, whose bug is "tJhGl".
 import ./mystery { Level }
 import ./playing { Player, down, escape, left, marks_on, right }
 
+test "every session opens for reading, with each action and how it ended" {
+  var player = Player.new(:legend)
+  _ = player.press("\r")
+  for index, session in reverse copy player.app.hunt.sessions {
+    page = player.press("")
+    expect page.contains("Session {widgets.session_name(index)}")
+    for at, action in session.actions { expect page.contains("{at + 1}  {action.name}") }
+    expect page.contains("CRASH") == session.crashed
+    _ = player.press(right)
+  }
+
+  expect player.app.screen == :reading(0)
+}
+
+test "the reader marks the filter's steps, and goes back to the same row" {
+  var player = Player.new()
+  page = player.press("mSh{down}\r")
+  expect page.contains("has your steps, and it crashed")
+  expect page.lines().any(line => line.contains(" map ") and line.contains("◀ 1 of 2"))
+  expect page.lines().any(line => line.contains(" horse ") and line.contains("◀ 2 of 2"))
+  expect player.press(escape).contains("Filter") and player.app.selected == 1
+}
+
+// Senior case 8131, with its bug as the filter.
 fn with_the_answer() -> Player {
   var player = Player.new(:senior, 8131)
   _ = player.press("tJhGl")

@@ -1,0 +1,46 @@
+import ./playing { Player, down, escape, home, left }
+
+test "the right report closes the case" {
+  var player = Player.new()
+  dialog = player.press("mSh!")
+  expect dialog.contains("1. open the map") and dialog.contains("don't save the game")
+  verdict = player.press("\r")
+  expect verdict.contains("Report accepted") and verdict.contains("★★★")
+}
+
+test "a rejected report opens the session that disproves it" {
+  var player = Player.new()
+  too_loose = player.press("mh!\r")
+  expect too_loose.contains("Report rejected. This session has your steps, yet it ran clean.")
+  expect too_loose.contains("★★☆")
+  too_tight = player.press("{escape}{left}Sg!\r")
+  expect too_tight.contains(
+    "Report rejected. This session doesn't have your steps, yet it crashed."
+  )
+  expect too_tight.contains("★☆☆")
+}
+
+test "a report needs a step, and can be called off" {
+  var player = Player.new()
+  expect not player.press("S!").contains("File this")
+  expect player.press("h!g{escape}").contains("★★★")
+  expect player.app.screen is :board and player.app.filter.actions() == [:horse]
+}
+
+test "Down goes back to the list once the report's dialog has closed" {
+  var player = Player.new()
+
+  // The report is called off, rejected or accepted.
+  _ = player.press(each("mh!{escape}", "mh!\r{escape}{home}", "mSh!\r"))
+  _ = player.press(down)
+  expect player.app.selected == 1
+}
+
+test "quitting in the middle of a case asks first" {
+  var player = Player.new()
+  expect player.press("q").contains("Quit?")
+  _ = player.press(escape)
+  expect not player.terminal.has_quit()
+  _ = player.press("q\r")
+  expect player.terminal.has_quit()
+}
