@@ -1,3 +1,4 @@
+import ./helpers { played }
 import ./playing { Player, down, escape, home, left }
 
 test "the right report closes the case" {
@@ -18,6 +19,21 @@ test "a rejected report opens the session that disproves it" {
     "Report rejected. This session doesn't have your steps, yet it crashed."
   )
   expect too_tight.contains("★☆☆")
+}
+
+test "a repeated report costs another star, and opens the same rebuttal" {
+  var player = Player.new(:senior, 8131)
+  _ = player.press("tDhGl")
+  for _ in 0..2 {
+    page = player.press("!\r")
+    expect page.contains("Report rejected") and page.contains("Session #73 · Dev team")
+    expect page.contains("CRASH") and page.contains("The dive on line 9 spoiled step 2.")
+    _ = player.press(escape)
+  }
+
+  expect player.app.hunt.sessions[72].actions == played("fhlhgtsgdhlt")
+  board = player.press("")
+  expect board.contains("●●●●  ★☆☆") and board.contains("24 of 25") and board.contains(" 0 of 48")
 }
 
 test "a report needs a step, and can be called off" {

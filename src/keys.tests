@@ -1,7 +1,6 @@
 // Checks what holds of keys on every screen, however and whenever they arrive.
 import ./playing {
-  Player, backspace, command_keys, ctrl_h, delete, down, end, escape, home, left, marks_on, right,
-  up,
+  Player, backspace, command_keys, ctrl_h, delete, down, end, left, pasted, right, up,
 }
 
 // The longer ones get to screens that single keys seldom reach.
@@ -67,4 +66,35 @@ test "a key does the same on every screen, however the terminal sends it" {
   )
   var twin = copy one
   expect one.frame_after(usual).runs() == twin.frame_after(other).runs()
+}
+
+test "pasted text is ignored, on the board and in the lab" {
+  var player = Player.new(:senior, 8131)
+  board = player.press("h")
+  expect board.contains("24 of 24") and board.contains("38 of 48")
+  expect player.press(pasted("mSk!")) == board and player.app.notebook.theories().is_empty()
+  lab = player.press("r")
+  expect player.press(pasted("mm")) == lab
+}
+
+test "q goes back to the board from a session's page and from the briefing" {
+  var player = Player.new(:senior, 8131)
+  board = player.press("")
+  expect player.press(each("\r", "?")) != board
+  expect player.press("q") == board
+}
+
+test "q does nothing in the notebook or the lab" {
+  var player = Player.new(:senior, 8131)
+  screen = player.press(each("o", "r"))
+  expect player.press("q") == screen and not player.terminal.has_quit()
+}
+
+test "q goes back from a page of evidence, and quits the debrief without asking" {
+  var player = Player.new(:senior, 8131)
+  debrief = player.press("n\r")
+  expect player.press("\r").contains("With every other part")
+  expect player.press("q") == debrief and not player.terminal.has_quit()
+  _ = player.press("q")
+  expect player.terminal.has_quit()
 }

@@ -26,6 +26,39 @@ test "a script may have an action twice in a row" {
   expect player.app.hunt.sessions[72].actions == [:fish, :fish]
 }
 
+test "leaving the lab drops the script" {
+  var player = Player.new(:senior, 8131)
+  expect player.press("hrxtdhl").contains("│   trade   dive   horse   lock ┃")
+  lab = player.press("{escape}r")
+  expect lab.contains("│   horse ┃") and lab.contains("You have 4 runs left.")
+}
+
+test "a repeated test run costs what the first did, until none are left" {
+  var player = Player.new(:senior, 8131)
+  _ = player.press("tJhGl")
+  for done, left_over in ["4 runs", "3 runs", "2 runs", "1 run"] {
+    expect player.press("r").contains("You have {left_over} left.")
+    page = player.press("\r")
+    expect page.contains("Session #{73 + done}") and page.contains("CRASH")
+    _ = player.press(escape)
+  }
+
+  board = player.press("")
+  expect board.contains("28 of 28") and board.contains(" 0 of 48")
+  expect board.contains("This fits every session, and no test runs are left. Report it with !")
+  expect player.press("r") == board
+}
+
+test "test runs can contradict a coincidence in both ways" {
+  var player = Player.new(:senior, 8131)
+  too_loose = player.press("tDhGlrxtjhl\r{escape}")
+  expect too_loose.contains("24 of 24") and too_loose.contains(" 1 of 49")
+  expect too_loose.contains("Every crash matches. Now rule out 1 clean session.")
+  too_tight = player.press("rxtdhl\r{escape}")
+  expect too_tight.contains("24 of 25") and too_tight.contains("Unexplained 2 ")
+  expect too_tight.contains("This misses 1 crash, so something in it is wrong.")
+}
+
 const warning = "this run can't tell them apart"
 
 fn predictions_on(screen: Str) -> List<Text> {

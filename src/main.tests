@@ -19,6 +19,13 @@ test "q quits, and the terminal is put back" {
   expect Stdout.out.contains("STEPS TO REPRODUCE")
 }
 
+test "quitting from the debrief is a success" {
+  run_as_written()
+  Env.arguments = ["--level", "senior", "--case", "8131"]
+  Stdin.after(1s, "\rn\r\rqq")
+  expect main() == 0 and Terminal.mode is :normal
+}
+
 test "Ctrl-C isn't a success" {
   run_as_written()
   Stdin.after(1s, "\x03")

@@ -1,5 +1,5 @@
 import ./helpers { sequence_of }
-import ./playing { Player, down, left }
+import ./playing { Player, left }
 
 test "k keeps the filter and says which theory it is, until the next key" {
   var player = Player.new()

@@ -17,6 +17,9 @@ pub const backspace = "\x7f"
 pub const ctrl_h = "\x08"
 pub const delete = "\x1b[3~"
 
+// What a terminal sends when this text is pasted.
+pub fn pasted(text: Str) -> Text { "\x1b[200~{text}\x1b[201~" }
+
 // The keys for generated tests to choose from, besides their letters. Enter and k get more chances,
 // since most screens lie behind them.
 pub const command_keys: List<Text> = ["\r", "\r", "\r", "k", "k"]

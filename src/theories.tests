@@ -104,6 +104,14 @@ test "nine theories of the eight widest pieces fit, with the keys in view" {
   expect screen.contains("Enter load") and screen.contains("Esc back")
 }
 
+test "a theory that's cut short in the notebook still loads whole" {
+  var player = Player.new(:senior, 8131)
+  rows = rows_of(player.press("tCDJThGHLTPlkxo"))
+  expect rows[0].ends_with("no goose, no horse, no…")
+  expect rows[1] == "18 of 24 crashed 0 of 48 clean ruled out by #11"
+  expect player.press("\rr").contains("Filter   CRASH tCDJThGHLTPl ")
+}
+
 test "a closed case's notebook calls each theory right or wrong, even one that fits" {
   var player = Player.with_three_theories()
   expect player.press(each("n\r", "1!\r")).contains("o notebook")
