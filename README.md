@@ -66,7 +66,7 @@ The screens are tested against a plain model of the game, on generated moves (sr
 ## The code
 | In src/ | What it has |
 |-|-|
-| action, sequence, attempt, parts | Actions, matching, how far a session gets, and the parts of a sequence |
+| action, sequence, attempt, parts, marks | Actions, matching, how far a session gets, the parts of a sequence, and what a page marks |
 | compare, implication, progress_bits | Telling a report from the bug, and one theory from another |
 | mystery, noise, story | Inventing a bug and its playtests, and their words |
 | case, browse, notebook, draft, app | The rules of a case, the counts and lists, the theories, the line editor, and the interface's state |

@@ -2,8 +2,8 @@
 import extra/term_ui as ui
 import extra/tui { Run }
 import ./app { App }
-import ./attempt { Attempt, is_spoiled, spoiled_attempt, unbanned }
 import ./case { Solution }
+import ./marks { Marks }
 import ./mystery { Coincidence }
 import ./parts { Part }
 import ./reader
@@ -38,52 +38,33 @@ pub fn show(edit app: App) {
 }
 
 pub fn show_evidence(edit app: App) {
-  // The page is a clean session of the case that lacks only the part that's selected.
-  claim before reader.page(session, index, steps, _, _, missing, _) {
+  // The page is a clean session of the case that lacks only the part that's selected, and it's
+  // marked as a near miss for that part.
+  claim before reader.page(session, index, _, marks) {
     (old app).hunt.revealed() is some(solution)
-      and steps == solution.steps
+      and marks.steps == solution.steps
       and (old app).hunt.sessions.get(index) == session
       and not session.crashed
       and solution.evidence.get((old app).selected) is some(evidence)
       and index == evidence.session
-      and missing == evidence.part
-      and parts.is_near_miss(session.actions, steps, evidence.part)
-  }
-
-  // An order's page marks what spoiled the right order, exactly when the session has that too.
-  claim before reader.page(session, _, steps, _, _, missing, spoiled) {
-    (spoiled is not none)
-        == (missing is some(:order(_)) and sequence.contains(session.actions, unbanned(steps)))
-      and if spoiled is some(attempt) { is_spoiled(attempt, steps, session.actions) }
+      and parts.is_near_miss(session.actions, solution.steps, evidence.part)
+      and marks.are_near_miss(evidence.part, session.actions)
   }
 
   solution = app.solution()
   evidence = solution.evidence[app.selected]
   session = app.hunt.sessions[evidence.session]
-  places = sequence.locate(parts.without_part(solution.steps, evidence.part), session.actions)
-    else panic("evidence has every other part")
+  marks = Marks.near_miss(solution.steps, evidence.part, session.actions)
   headline = "With every other part, but {flaw(evidence.part, solution.steps)}, this ran clean."
   var headlines: List<Run> = [run(headline, notice)]
-  spoiled = if evidence.part is :order(_) {
-    spoiled_attempt(solution.steps, session.actions)
-  } else {
-    none
-  }
-
-  if spoiled is some(attempt) and reader.blame(session, attempt) is some(words) {
+  if marks.spoiler is some(spoiler) {
     // This just fits on one row of 80 columns, and the longest log leaves no room for another.
-    headlines.push(run("Steps come in the right order too, but the {words}."))
+    headlines.push(
+      run("Steps come in the right order too, but the {reader.blame(session, spoiler)}.")
+    )
   }
 
-  reader.page(
-    session,
-    evidence.session,
-    solution.steps,
-    Attempt { places },
-    headlines,
-    evidence.part,
-    spoiled,
-  )
+  reader.page(session, evidence.session, headlines, marks)
   widgets.key_bar([("↑↓", "scroll"), ("Esc", "back")])
 
   if widgets.is_dismissed() { app.screen = :debrief }

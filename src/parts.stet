@@ -63,7 +63,7 @@ pub spec fn is_all_but(rest: [Step], steps: [Step], part: Part) -> Bool {
 }
 
 // Which step comes at `k` once the part is gone.
-spec fn kept_step(k: Int, part: Part) -> Int {
+pub spec fn kept_step(k: Int, part: Part) -> Int {
   match part {
     :step(at) => if k < at { k } else { k + 1 }
     :ban(_, _) => k

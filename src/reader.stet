@@ -2,11 +2,10 @@
 import extra/term_ui as ui
 import extra/tui { Run, Style }
 import ./app { App }
-import ./attempt { Attempt, furthest_attempt, is_furthest }
 import ./case { Session }
 import ./draft
+import ./marks { Mark, Marks }
 import ./notebook { Number, Theory }
-import ./parts { Part }
 import ./sequence { Step }
 import ./story
 import ./widgets { line, muted, run }
@@ -29,17 +28,14 @@ pub fn show_rejection(edit app: App, index: Size) {
 
 pub fn show_ruling(edit app: App, theory: Theory, index: Size) {
   // The page is the session that was asked for, marked as far as it gets with the theory.
-  claim before page(session, shown, steps, attempt, _, missing, spoiled) {
+  claim before page(session, shown, _, marks) {
     shown == index
-      and missing is none
-      and spoiled is none
       and (old app).hunt.sessions.get(index) == session
-      and steps == theory.steps
-      and is_furthest(attempt, steps, session.actions)
+      and marks.steps == theory.steps
+      and marks.are_furthest(session.actions)
   }
 
-  (session, steps) = (app.hunt.sessions[index], theory.steps)
-  attempt = furthest_attempt(steps, session.actions)
+  session = app.hunt.sessions[index]
   reason = if session.crashed {
     "lacks its steps, yet it crashed"
   } else {
@@ -47,57 +43,53 @@ pub fn show_ruling(edit app: App, theory: Theory, index: Size) {
   }
 
   headline = run("Theory {theory.number} is ruled out. This session {reason}.", widgets.notice)
-  page(session, index, steps, attempt, [headline] + shortfall(session, steps, attempt))
+  attempt_page(session, index, theory.steps, headline)
   widgets.key_bar([("↑↓", "scroll"), ("Esc", "back")])
 
   if widgets.is_dismissed() { app.screen = :notebook }
 }
 
-// `steps` colors the actions, and the ones in the attempt are marked. If it's an attempt at all but
-// one part of the steps, that's `missing`, and `spoiled` is another one, whose spoiler is marked.
-pub fn page(
+fn filtered_page(app: App, index: Size, prefix: Str, style: Style) {
+  // The page is the session that was asked for, marked as far as it gets with the player's filter.
+  claim before page(session, shown, _, marks) {
+    shown == index
+      and app.hunt.sessions.get(index) == session
+      and draft.spells(app.filter.tokens, marks.steps)
+      and marks.are_furthest(session.actions)
+  }
+
+  (session, filter) = (app.hunt.sessions[index], app.filter.steps())
+  headline = run(prefix + summary(session, filter), style)
+  ruled_out: List<Number> = if app.is_fresh {
+    app.notebook.first_ruled_out_by(app.hunt.sessions, index)
+  } else {
+    []
+  }
+
+  attempt_page(session, index, filter, headline, ruled_out)
+}
+
+// Shows how far the session gets with the steps, and names any theories that it has just ruled out.
+fn attempt_page(
   session: Session,
   index: Size,
-  steps: [Step],
-  attempt: Attempt,
-  headlines: [Run],
-  missing: Part? = none,
-  spoiled: Attempt? = none,
+  take steps: List<Step>,
+  headline: Run,
+  ruled_out: [Number] = [],
 ) {
+  marks = Marks.furthest(steps, session.actions)
+  page(session, index, [headline] + shortfall(session, marks) + news(ruled_out), marks)
+}
+
+pub fn page(session: Session, index: Size, headlines: [Run], marks: Marks) {
   title = "Session {widgets.session_name(index)} · {widgets.author(session)}"
   ui.panel(title, height: :fill, padding: (1, 0), () => {
     for headline in headlines { ui.styled_text([headline]) }
     ui.separator()
-    ui.scroll(
-      "log {index}",
-      () => log(session, index, steps, attempt, missing, spoiled else attempt),
-    )
+    ui.scroll("log {index}", () => log(session, index, marks))
   })
 }
 
-fn filtered_page(app: App, index: Size, prefix: Str, style: Style) {
-  // The page is the session that was asked for, marked as far as it gets with the player's filter.
-  claim before page(session, shown, steps, attempt, _, missing, spoiled) {
-    shown == index
-      and missing is none
-      and spoiled is none
-      and app.hunt.sessions.get(index) == session
-      and draft.spells(app.filter.tokens, steps)
-      and is_furthest(attempt, steps, session.actions)
-  }
-
-  (session, filter) = (app.hunt.sessions[index], app.filter.steps())
-  attempt = furthest_attempt(filter, session.actions)
-  var headlines =
-    [run(prefix + summary(session, filter), style)] + shortfall(session, filter, attempt)
-  if app.is_fresh {
-    headlines += news(app.notebook.first_ruled_out_by(app.hunt.sessions, index))
-  }
-
-  page(session, index, filter, attempt, headlines)
-}
-
-// Names the theories that a fresh session has ruled out, if there are any.
 fn news(numbers: [Number]) -> List<Run> {
   last = numbers.last() else return []
   others = numbers[..numbers.size - 1].map(number => "{number}").join(", ")
@@ -106,11 +98,11 @@ fn news(numbers: [Number]) -> List<Run> {
 }
 
 // Says what stopped the attempt, unless it's a match.
-fn shortfall(session: Session, steps: [Step], attempt: Attempt) -> List<Run> {
-  done = attempt.places.size
-  if done == steps.size { return [] }
-  if blame(session, attempt) is some(words) {
-    [run("The {words}.")]
+fn shortfall(session: Session, marks: Marks) -> List<Run> {
+  done = marks.found.size
+  if done == marks.steps.size { return [] }
+  if marks.spoiler is some(spoiler) {
+    [run("The {blame(session, spoiler)}.")]
   } else if done == 0 {
     [run("Step 1 never comes.")]
   } else {
@@ -118,10 +110,9 @@ fn shortfall(session: Session, steps: [Step], attempt: Attempt) -> List<Run> {
   }
 }
 
-// Names the attempt's spoiler if it has one, as in "save on line 5 spoiled step 3".
-pub fn blame(session: Session, attempt: Attempt) -> Text? {
-  at = try attempt.spoiler
-  "{session.actions[at].name} on line {at + 1} spoiled step {attempt.places.size + 1}"
+// Names a spoiler, as in "save on line 5 spoiled step 3".
+pub fn blame(session: Session, spoiler: Mark) -> Text {
+  "{session.actions[spoiler.at].name} on line {spoiler.at + 1} spoiled step {spoiler.step + 1}"
 }
 
 fn summary(session: Session, filter: [Step]) -> Text {
@@ -139,26 +130,17 @@ table contrast(is_match: Bool, crashed: Bool) -> Str {
   false | false => "This session doesn't have your steps, and it ran clean."
 }
 
-fn log(
-  session: Session,
-  index: Size,
-  steps: [Step],
-  attempt: Attempt,
-  missing: Part?,
-  spoiled: Attempt,
-) {
+fn log(session: Session, index: Size, marks: Marks) {
   for at, action in session.actions {
-    step = attempt.places.find(at)
-    style = widgets.role_style(action, steps, step is not none)
+    found = marks.found.first_where(mark => mark.at == at)
     line([
       run("{at + 1}".pad_start(3) + "  ", muted),
-      run(action.name, style),
+      run(action.name, widgets.role_style(action, marks.steps, found is not none)),
       run(" ".repeat(8 - action.name.size) + story.log_line(action, index, at).pad_end(38)),
-      if step is some(done) {
-        original = if missing is some(part) { parts.original_step(done, part) } else { done }
-        run("◀ {original + 1} of {steps.size}", widgets.step_style)
-      } else if spoiled.spoiler == at {
-        run("◀ spoils step {spoiled.places.size + 1}", widgets.ban_style)
+      if found is some(mark) {
+        run("◀ {mark.step + 1} of {marks.steps.size}", widgets.step_style)
+      } else if marks.spoiler is some(mark) and mark.at == at {
+        run("◀ spoils step {mark.step + 1}", widgets.ban_style)
       } else {
         run("")
       },
