@@ -24,6 +24,9 @@ pub table Question | title: Str              | warning: Str {
   quit             | "Quit?"                 | "Your work on this case won't be saved."
 }
 
+// What came of the last key, if that was `k` or `u`. It shows until the next one.
+pub type Answer = keeping(Keeping) | recall(Recall)
+
 pub data App {
   level: Level,
   number: u32,  // With the level, this decides the whole case.
@@ -35,8 +38,7 @@ pub data App {
   selected: Size = 0,  // A row of the shelf's listing, or of the debrief's evidence.
   notebook: Notebook = Notebook.new(),
   chosen: Size = 0,  // A row of the notebook.
-  keeping: Keeping? = none,  // The answer to the last key, if that asked to keep the filter.
-  recall: Recall? = none,  // The same, if it asked for a discarded theory.
+  answer: Answer? = none,
   is_making_room: Bool = false,  // A full notebook refused `u`, and nothing's been discarded since.
   is_fresh: Bool = false,  // The session that's being read is new, and is open for the first time.
 }
@@ -91,7 +93,7 @@ pub fn App.read_neighbor(edit self, offset: Int) {
   }
 }
 
-pub fn App.keep_filter(edit self) { @keeping = @notebook.keep(@filter.steps()) }
+pub fn App.keep_filter(edit self) { @answer = :keeping(@notebook.keep(@filter.steps())) }
 
 // A free number does nothing.
 pub fn App.load_theory(edit self, number: Number) {
@@ -152,14 +154,14 @@ pub fn App.bring_back(edit self) {
     ..old self,
     notebook: @notebook,
     chosen: @chosen,
-    recall: @recall,
+    answer: @answer,
     is_making_room: @is_making_room,
   })
 
-  claim @is_making_room == (@recall is some(:full))
+  claim @is_making_room == (@answer is some(:recall(:full)))
 
   // The theory that's said to be back is chosen. It was next in line, and no longer waits.
-  claim if @recall is some(:back(number, _)) {
+  claim if @answer is some(:recall(:back(number, _))) {
     (old @notebook).discarded.last() is some(next)
       and @chosen_theory() == Theory { number, steps: next.steps }
       and @notebook.discarded + [next] == (old @notebook).discarded
@@ -168,7 +170,7 @@ pub fn App.bring_back(edit self) {
   }
 
   recall = @notebook.bring_back()
-  @recall = recall
+  @answer = :recall(recall)
   @is_making_room = recall is :full
   if recall is :back(number, _) {
     @chosen = @notebook.theories().find_where(theory => theory.number == number)

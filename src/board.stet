@@ -11,14 +11,6 @@ import ./sequence { Step }
 import ./widgets { line, muted, run }
 
 pub fn show(edit app: App) {
-  // The answer to `k` lasts until the next key, which still does its usual job.
-  if app.keeping is not none {
-    ui.intercept_keys(_ => {
-      app.keeping = none
-      false
-    })
-  }
-
   filter_panel(app)
   ui.row(height: :fill, () => {
     // The notebook's keys go here, since the legend beside them needs every row.
@@ -75,7 +67,12 @@ fn filter_panel(app: App) {
     widgets.draft_line(app.filter, "Type an action's letter to add a step")
     count_bar("Crashed", tally.crashed, widgets.crash_style)
     count_bar("Clean", tally.clean, widgets.clean_style)
-    message = if app.keeping is some(keeping) { answer(keeping) } else { advice(app, tally) }
+    message = if app.answer is some(:keeping(keeping)) {
+      answer(keeping)
+    } else {
+      advice(app, tally)
+    }
+
     ui.label(" {message}", style: widgets.notice)
   })
 }

@@ -39,8 +39,7 @@ test "keys that arrive together do what they do one at a time" (choices: List<u8
   _ = hasty.press(keys.join(""))
   expect hasty.app.filter == steady.app.filter and hasty.app.screen == steady.app.screen
   expect hasty.app.hunt.sessions == steady.app.hunt.sessions
-  expect hasty.app.notebook == steady.app.notebook and hasty.app.keeping == steady.app.keeping
-  expect hasty.app.recall == steady.app.recall
+  expect hasty.app.notebook == steady.app.notebook and hasty.app.answer == steady.app.answer
 }
 
 test "Backspace erases on a terminal that sends it as Ctrl-H" {

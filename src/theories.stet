@@ -28,14 +28,6 @@ pub fn show(edit app: App) {
     app.filter == old app.filter and app.notebook == old app.notebook
   }
 
-  // The answer to `u` lasts until the next key, which still does its usual job.
-  if app.recall is not none {
-    ui.intercept_keys(_ => {
-      app.recall = none
-      false
-    })
-  }
-
   theories = app.notebook.theories()
   ui.panel("Notebook", height: :fill, () => {
     if theories.is_empty() {
@@ -44,7 +36,7 @@ pub fn show(edit app: App) {
       app.chosen = ui.list("theories", theories.size, app.chosen, row => entry(app, theories[row]))
     }
 
-    if app.recall is some(recall) { ui.label(" {answer(recall)}", style: widgets.notice) }
+    if app.answer is some(:recall(recall)) { ui.label(" {answer(recall)}", style: widgets.notice) }
   })
 
   is_open = app.hunt.status is :open

@@ -68,6 +68,14 @@ pub fn show(edit app: App) {
 
   claim Case.submit.calls.size + Case.run_test.calls.size + Case.give_up.calls.size <= 1
 
+  // An answer lasts until the next key, which still does its usual job.
+  if app.answer is not none {
+    ui.intercept_keys(_ => {
+      app.answer = none
+      false
+    })
+  }
+
   header(app)
   match app.screen {
     :board => board.show(edit app)
