@@ -6,17 +6,18 @@ import ./mystery { Level }
 import ./notebook { Keeping, Notebook, Number, Recall, Theory }
 import ./sequence
 
+// A session `is_fresh` if it has just joined the case, and is open for the first time.
 pub type Screen =
   | board
   | briefing
-  | reading(session: Size)
+  | reading(session: Size, is_fresh: Bool)
   | scripting
   | notebook
   | ruled_out(Theory, session: Size)  // Shows the session that rules the theory out.
   | asking(Question)
-  | rejected(session: Size)  // Shows the session that disproves the report.
-  | debrief                  // The case is closed.
-  | evidence                 // Shows the session that's selected in the debrief.
+  | rejected(session: Size, is_fresh: Bool)  // Shows the session that disproves the report.
+  | debrief                                  // The case is closed.
+  | evidence                                 // Shows the session that's selected in the debrief.
 
 pub table Question | title: Str              | warning: Str {
   report           | "File this bug report?" | "A rejected report costs a star."
@@ -40,7 +41,6 @@ pub data App {
   chosen: Size = 0,  // A row of the notebook.
   answer: Answer? = none,
   is_making_room: Bool = false,  // A full notebook refused `u`, and nothing's been discarded since.
-  is_fresh: Bool = false,  // The session that's being read is new, and is open for the first time.
 }
 
 // The screen suits the case. In particular, the debrief is only shown when the case is closed, and
@@ -50,8 +50,8 @@ pub spec fn App.is_consistent(self) -> Bool {
   match @screen {
     :board | :briefing | :asking(_) => is_open
     :scripting => @hunt.can_run_test()
-    :reading(index) => is_open and index < @hunt.sessions.size
-    :rejected(index) =>
+    :reading(index, _) => is_open and index < @hunt.sessions.size
+    :rejected(index, _) =>
       is_open and index < @hunt.sessions.size and disproves(@hunt.sessions[index], @filter.steps())
     :notebook => true
     :ruled_out(theory, index) =>
@@ -81,8 +81,7 @@ pub fn App.next_shelf(edit self) {
 
 pub fn App.read_selected(edit self) {
   index = @listing().get(@selected) else return
-  @screen = :reading(index)
-  @is_fresh = false
+  @screen = :reading(index, is_fresh: false)
 }
 
 // Turns to the session that's `offset` rows further down the list, if there is one.
@@ -198,8 +197,8 @@ pub fn App.run_script(edit self) {
   claim if old @script.tokens.is_empty() {
     identical(self, old self)
   } else {
-    @screen is :reading(index)
-      and @is_fresh
+    @screen is :reading(index, is_fresh)
+      and is_fresh
       and index == old @hunt.sessions.size
       and @hunt.sessions.size == index + 1
       and @hunt.sessions[index].source is :test_run
@@ -209,8 +208,7 @@ pub fn App.run_script(edit self) {
   if @script.tokens.is_empty() { return }
   index = @hunt.run_test(@script.actions())
   @select(index)
-  @screen = :reading(index)
-  @is_fresh = true
+  @screen = :reading(index, is_fresh: true)
 }
 
 pub fn App.start_report(edit self) {
@@ -227,10 +225,10 @@ pub fn App.submit(edit self) {
     @hunt.status is :solved and @screen is :debrief
   } else {
     @hunt.status is :open
-      and @screen is :rejected(index)
+      and @screen is :rejected(index, is_fresh)
       and index < @hunt.sessions.size
       and disproves(@hunt.sessions[index], @filter.steps())
-      and @is_fresh == (index >= old @hunt.sessions.size)
+      and is_fresh == (index >= old @hunt.sessions.size)
   }
 
   seen = @hunt.sessions.size
@@ -239,8 +237,7 @@ pub fn App.submit(edit self) {
     :rejected(index) => {
       @shelf = :unexplained
       @select(index)
-      @screen = :rejected(index)
-      @is_fresh = index >= seen
+      @screen = :rejected(index, is_fresh: index >= seen)
     }
   }
 }

@@ -10,8 +10,8 @@ import ./sequence { Step }
 import ./story
 import ./widgets { line, muted, run }
 
-pub fn show(edit app: App, index: Size) {
-  filtered_page(app, index, "", widgets.notice)
+pub fn show(edit app: App, index: Size, is_fresh: Bool) {
+  filtered_page(app, index, is_fresh, "", widgets.notice)
   widgets.key_bar([("←→", "other sessions"), ("↑↓", "scroll"), ("Esc", "back")])
 
   if ui.is_pressed(:left) { app.read_neighbor(-1) }
@@ -19,8 +19,8 @@ pub fn show(edit app: App, index: Size) {
   if widgets.is_dismissed() { app.screen = :board }
 }
 
-pub fn show_rejection(edit app: App, index: Size) {
-  filtered_page(app, index, "Report rejected. ", widgets.crash_style)
+pub fn show_rejection(edit app: App, index: Size, is_fresh: Bool) {
+  filtered_page(app, index, is_fresh, "Report rejected. ", widgets.crash_style)
   widgets.key_bar([("↑↓", "scroll"), ("Esc", "back to work")])
 
   if widgets.is_dismissed() { app.screen = :board }
@@ -49,7 +49,7 @@ pub fn show_ruling(edit app: App, theory: Theory, index: Size) {
   if widgets.is_dismissed() { app.screen = :notebook }
 }
 
-fn filtered_page(app: App, index: Size, prefix: Str, style: Style) {
+fn filtered_page(app: App, index: Size, is_fresh: Bool, prefix: Str, style: Style) {
   // The page is the session that was asked for, marked as far as it gets with the player's filter.
   claim before page(session, shown, _, marks) {
     shown == index
@@ -60,7 +60,7 @@ fn filtered_page(app: App, index: Size, prefix: Str, style: Style) {
 
   (session, filter) = (app.hunt.sessions[index], app.filter.steps())
   headline = run(prefix + summary(session, filter), style)
-  ruled_out: List<Number> = if app.is_fresh {
+  ruled_out: List<Number> = if is_fresh {
     app.notebook.first_ruled_out_by(app.hunt.sessions, index)
   } else {
     []

@@ -12,7 +12,7 @@ test "every session opens for reading, with each action and how it ended" {
     _ = player.press(right)
   }
 
-  expect player.app.screen == :reading(0)
+  expect player.app.screen == :reading(0, is_fresh: false)
 }
 
 test "the reader marks the filter's steps, and goes back to the same row" {

@@ -20,7 +20,7 @@ pub fn show(edit app: App) {
   // A closed case gets its debrief, and a rejection, a test run or a theory that's ruled out gets
   // the page of its own session.
   claim if old app.screen is :debrief { debrief.show called }
-  claim if old app.screen is :reading(index) | :rejected(index) | :ruled_out(_, index) {
+  claim if old app.screen is :reading(index, _) | :rejected(index, _) | :ruled_out(_, index) {
     reader.page(index: index) called
   }
 
@@ -83,12 +83,12 @@ pub fn show(edit app: App) {
     :scripting => lab.show(edit app)
     :notebook => theories.show(edit app)
     :ruled_out(theory, index) => reader.show_ruling(edit app, theory, index)
-    :reading(index) => reader.show(edit app, index)
+    :reading(index, is_fresh) => reader.show(edit app, index, is_fresh)
     :asking(question) => {
       board.show(edit app)
       dialogs.ask(edit app, question)
     }
-    :rejected(index) => reader.show_rejection(edit app, index)
+    :rejected(index, is_fresh) => reader.show_rejection(edit app, index, is_fresh)
     :debrief => debrief.show(edit app)
     :evidence => debrief.show_evidence(edit app)
   }
