@@ -193,7 +193,7 @@ fn visit_notebook(edit player: Player, edit model: Model, keys: [u8?]) {
 fn discard(edit player: Player, edit model: Model, choice: u8, was_refused: Bool) {
   if model.theories.is_empty() { return }
   row = choice % model.theories.size
-  _ = player.press("{up.repeat(player.app.chosen)}{down.repeat(row)}{backspace}")
+  _ = player.press("{up.repeat(player.app.visit().theory_row)}{down.repeat(row)}{backspace}")
   number = model.numbers()[row]
   model.discards.insert(
     if was_refused { model.discards.size } else { 0 },
@@ -216,7 +216,7 @@ fn bring_back(edit player: Player, edit model: Model) {
     model.theories[number] = steps
     expect screen.contains("Theory {number} is back.")
     expect screen.contains("It was theory {was},") == (number != was)
-    expect model.numbers()[player.app.chosen] == number
+    expect model.numbers()[player.app.visit().theory_row] == number
   }
 }
 

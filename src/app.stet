@@ -6,18 +6,33 @@ import ./mystery { Level }
 import ./notebook { Keeping, Notebook, Number, Recall, Theory }
 import ./sequence
 
-// A session `is_fresh` if it has just joined the case, and is open for the first time.
+// What matters only while a screen is open is kept in that screen, and ends with it. A session
+// `is_fresh` if it has just joined the case, and is open for the first time.
 pub type Screen =
   | board
   | briefing
   | reading(session: Size, is_fresh: Bool)
   | scripting
-  | notebook
-  | ruled_out(Theory, session: Size)  // Shows the session that rules the theory out.
+  | notebook(Visit)
+  // Shows the session that rules the theory out, as part of a visit to the notebook.
+  | ruled_out(Visit, Theory, session: Size)
   | asking(Question)
-  | rejected(session: Size, is_fresh: Bool)  // Shows the session that disproves the report.
-  | debrief                                  // The case is closed.
-  | evidence                                 // Shows the session that's selected in the debrief.
+  // Shows the session that disproves the report.
+  | rejected(session: Size, is_fresh: Bool)
+  // The case is closed.
+  | debrief
+  // Shows the session that's selected in the debrief.
+  | evidence
+
+// One visit to the notebook, from `o` until Esc or Enter.
+pub data Visit {
+  theory_row: Size = 0,
+  is_making_room: Bool = false,  // A full notebook refused `u`, and nothing's been discarded since.
+}
+
+pub fn Screen.visit(self) -> Visit? {
+  if self is :notebook(visit) | :ruled_out(visit, _, _) { visit } else { none }
+}
 
 pub table Question | title: Str              | warning: Str {
   report           | "File this bug report?" | "A rejected report costs a star."
@@ -38,9 +53,7 @@ pub data App {
   shelf: Shelf = :matching,
   selected: Size = 0,  // A row of the shelf's listing, or of the debrief's evidence.
   notebook: Notebook = Notebook.new(),
-  chosen: Size = 0,  // A row of the notebook.
   answer: Answer? = none,
-  is_making_room: Bool = false,  // A full notebook refused `u`, and nothing's been discarded since.
 }
 
 // The screen suits the case. In particular, the debrief is only shown when the case is closed, and
@@ -53,8 +66,8 @@ pub spec fn App.is_consistent(self) -> Bool {
     :reading(index, _) => is_open and index < @hunt.sessions.size
     :rejected(index, _) =>
       is_open and index < @hunt.sessions.size and disproves(@hunt.sessions[index], @filter.steps())
-    :notebook => true
-    :ruled_out(theory, index) =>
+    :notebook(_) => true
+    :ruled_out(_, theory, index) =>
       @notebook.get(theory.number) == theory.steps and theory.ruled_out_by(@hunt.sessions) == index
     :debrief | :evidence => not is_open
   }
@@ -99,17 +112,27 @@ pub fn App.load_theory(edit self, number: Number) {
   if @notebook.get(number) is some(steps) { @filter = Draft.spelling(steps) }
 }
 
-pub fn App.open_notebook(edit self) {
-  @screen = :notebook
-  @chosen = 0
-  @is_making_room = false
-}
+pub fn App.open_notebook(edit self) { @screen = :notebook(Visit {}) }
 
 pub fn App.close_notebook(edit self) {
   @screen = if @hunt.status is :open { :board } else { :debrief }
 }
 
-pub fn App.chosen_theory(self) -> Theory? { @notebook.theories().get(@chosen) }
+pub fn App.visit(self) -> Visit {
+  proved require @screen is :notebook(_)
+
+  @screen.visit() else panic("the notebook is open")
+}
+
+pub fn App.choose_theory(edit self, row: Size) {
+  proved require @screen is :notebook(_)
+
+  @screen = :notebook(Visit { ..@visit(), theory_row: row })
+}
+
+pub fn App.chosen_theory(self) -> Theory? {
+  @notebook.theories().get((try @screen.visit()).theory_row)
+}
 
 pub fn App.load_chosen(edit self) {
   theory = @chosen_theory() else return
@@ -119,11 +142,17 @@ pub fn App.load_chosen(edit self) {
 
 // Opens the session that rules out the chosen theory, if there is one.
 pub fn App.explain_chosen(edit self) {
+  proved require @screen is :notebook(_)
+
   theory = @chosen_theory() else return
-  if theory.ruled_out_by(@hunt.sessions) is some(index) { @screen = :ruled_out(theory, index) }
+  if theory.ruled_out_by(@hunt.sessions) is some(index) {
+    @screen = :ruled_out(@visit(), theory, index)
+  }
 }
 
 pub fn App.discard_chosen(edit self) {
+  proved require @screen is :notebook(_)
+  claim @screen is :notebook(_)
   claim every number: Number {
     if (old self).chosen_theory()?.number == number {
       @notebook.get(number) is none
@@ -134,30 +163,25 @@ pub fn App.discard_chosen(edit self) {
 
   // Only the first discard after a refusal goes to the back of the line.
   claim if (old self).chosen_theory() is some(theory) {
-    @notebook.has_lined_up(theory, old @notebook, at_back: old @is_making_room)
-      and not @is_making_room
+    @notebook.has_lined_up(theory, old @notebook, at_back: (old self).visit().is_making_room)
+      and not @visit().is_making_room
   } else {
     @notebook.discarded == (old @notebook).discarded
   }
 
   theory = @chosen_theory() else return
-  @notebook.discard(theory.number, @is_making_room)
-  @is_making_room = false
+  @notebook.discard(theory.number, @visit().is_making_room)
+  @screen = :notebook(Visit { ..@visit(), is_making_room: false })
 }
 
 pub fn App.bring_back(edit self) {
+  proved require @screen is :notebook(_)
   claim never panics
 
   // The case and the filter stay as they are.
-  claim identical(self, App {
-    ..old self,
-    notebook: @notebook,
-    chosen: @chosen,
-    answer: @answer,
-    is_making_room: @is_making_room,
-  })
+  claim identical(self, App { ..old self, notebook: @notebook, screen: @screen, answer: @answer })
 
-  claim @is_making_room == (@answer is some(:recall(:full)))
+  claim @screen is :notebook(visit) and visit.is_making_room == (@answer is some(:recall(:full)))
 
   // The theory that's said to be back is chosen. It was next in line, and no longer waits.
   claim if @answer is some(:recall(:back(number, _))) {
@@ -165,15 +189,16 @@ pub fn App.bring_back(edit self) {
       and @chosen_theory() == Theory { number, steps: next.steps }
       and @notebook.discarded + [next] == (old @notebook).discarded
   } else {
-    @notebook == old @notebook and @chosen == old @chosen
+    @notebook == old @notebook and @visit().theory_row == (old self).visit().theory_row
   }
 
   recall = @notebook.bring_back()
   @answer = :recall(recall)
-  @is_making_room = recall is :full
+  @screen = :notebook(Visit { ..@visit(), is_making_room: recall is :full })
   if recall is :back(number, _) {
-    @chosen = @notebook.theories().find_where(theory => theory.number == number)
+    row = @notebook.theories().find_where(theory => theory.number == number)
       else panic("a theory that's back is listed")
+    @choose_theory(row)
   }
 }
 

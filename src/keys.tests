@@ -19,7 +19,7 @@ test "no keys at any size crash the game, change a session or reveal an open cas
     hunt = player.app.hunt
 
     // The notebook is the one place that both an open case and a closed one have.
-    if player.app.screen is not :notebook | :ruled_out(_, _) {
+    if player.app.screen is not :notebook(_) | :ruled_out(_, _, _) {
       expect (player.app.screen is :debrief | :evidence) == (hunt.status is not :open)
     }
 

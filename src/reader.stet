@@ -1,7 +1,7 @@
 // The screen for reading one session, with the steps of the filter or of a theory marked in it.
 import extra/term_ui as ui
 import extra/tui { Run, Style }
-import ./app { App }
+import ./app { App, Visit }
 import ./case { Session }
 import ./draft
 import ./marks { Mark, Marks }
@@ -26,7 +26,7 @@ pub fn show_rejection(edit app: App, index: Size, is_fresh: Bool) {
   if widgets.is_dismissed() { app.screen = :board }
 }
 
-pub fn show_ruling(edit app: App, theory: Theory, index: Size) {
+pub fn show_ruling(edit app: App, visit: Visit, theory: Theory, index: Size) {
   // The page is the session that was asked for, marked as far as it gets with the theory.
   claim before page(session, shown, _, marks) {
     shown == index
@@ -46,7 +46,7 @@ pub fn show_ruling(edit app: App, theory: Theory, index: Size) {
   attempt_page(session, index, theory.steps, headline)
   widgets.key_bar([("↑↓", "scroll"), ("Esc", "back")])
 
-  if widgets.is_dismissed() { app.screen = :notebook }
+  if widgets.is_dismissed() { app.screen = :notebook(visit) }
 }
 
 fn filtered_page(app: App, index: Size, is_fresh: Bool, prefix: Str, style: Style) {

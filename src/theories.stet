@@ -9,7 +9,8 @@ import ./sequence { Step }
 import ./widgets { line, muted, run }
 
 pub fn show(edit app: App) {
-  claim if old app.screen is :notebook { app.is_consistent() }
+  proved require app.screen is :notebook(_)
+  claim app.is_consistent()
 
   // Nothing here costs a star or a test run.
   claim identical(app.hunt, old app.hunt)
@@ -33,7 +34,11 @@ pub fn show(edit app: App) {
     if theories.is_empty() {
       explain_keeping()
     } else {
-      app.chosen = ui.list("theories", theories.size, app.chosen, row => entry(app, theories[row]))
+      chosen = ui.list("theories", theories.size, app.visit().theory_row, row => {
+        entry(app, theories[row])
+      })
+
+      app.choose_theory(chosen)
     }
 
     if app.answer is some(:recall(recall)) { ui.label(" {answer(recall)}", style: widgets.notice) }
@@ -47,10 +52,12 @@ pub fn show(edit app: App) {
 
   widgets.key_bar(keys + [("Esc", "back")])
 
-  if is_open and ui.is_pressed(:enter) { app.load_chosen() }
   if is_open and (widgets.is_backspace() or ui.is_pressed(:delete)) { app.discard_chosen() }
   if is_open and ui.is_pressed(:char('u')) { app.bring_back() }
+
+  // These change the screen, so they come after the keys that need the notebook to be open.
   if ui.is_pressed(:char('w')) { app.explain_chosen() }
+  if is_open and ui.is_pressed(:enter) { app.load_chosen() }
   if ui.is_pressed(:escape) { app.close_notebook() }
 }
 

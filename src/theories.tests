@@ -155,7 +155,7 @@ test "u brings back the discarded theory, and chooses its row" {
   before = rows_of(player.press("o"))
   expect rows_of(player.press("{down}{backspace}" + each("", up) + "u"))
     == before + ["Theory 2 is back."]
-  expect player.app.chosen == 1
+  expect player.app.visit().theory_row == 1
   expect player.press("\r").contains("Filter") and player.app.filter.steps() == sequence_of("tDhGl")
 }
 
@@ -166,7 +166,7 @@ test "u undoes each discard in turn, from an empty notebook" {
   expect rows_of(player.press("u")) == rows[2..4] + ["Theory 2 is back."]
   expect rows_of(player.press("u")) == rows[..4] + ["Theory 1 is back."]
   expect rows_of(player.press("u")) == rows + ["Theory 3 is back."]
-  expect rows_of(player.press("u")) == rows + [nothing] and player.app.chosen == 2
+  expect rows_of(player.press("u")) == rows + [nothing] and player.app.visit().theory_row == 2
   expect rows_of(player.press(down)) == rows
   expect kept(player) == the_three
 }
@@ -237,16 +237,18 @@ test "keys that arrive together discard and bring back what they do one at a tim
 
 test "the arrows choose again once a theory is back in an empty notebook" {
   var player = Player.with_three_theories()
-  _ = player.press("o{backspace.repeat(9)}uu{down}\r")
+  _ = player.press("o{backspace.repeat(9)}uu{down}")
+  expect player.app.visit().theory_row == 1
+  _ = player.press("\r")
   expect numbers(player) == [2, 3] and player.app.filter.steps() == sequence_of("tJh")
-  expect player.app.chosen == 1
 }
 
 test "a theory whose number was taken comes back under another, and the newer one stays" {
   var player = Player.with_three_theories()
   expect player.press("o{down}{backspace}{escape}xbk").contains("Kept as theory 2.")
   expect player.press("ou").contains("Theory 4 is back. It was theory 2, but that number is taken.")
-  expect kept(player) == ["1 tJhGl", "2 b", "3 tJh", "4 tDhGl"] and player.app.chosen == 3
+  expect kept(player) == ["1 tJhGl", "2 b", "3 tJh", "4 tDhGl"]
+    and player.app.visit().theory_row == 3
   expect player.press("u").contains(nothing)
 }
 
@@ -263,7 +265,8 @@ test "the last free number goes to the latest discard, and then the notebook is 
   expect kept(player)[..2] == ["1 b", "2 tJhGl"]
   before = copy player.app
   expect player.press("u").contains(refusal)
-  expect player.app.notebook == before.notebook and player.app.chosen == before.chosen
+  expect player.app.notebook == before.notebook
+    and player.app.visit().theory_row == before.visit().theory_row
 }
 
 test "a theory comes back even if one that means the same was kept since" {

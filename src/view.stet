@@ -20,7 +20,7 @@ pub fn show(edit app: App) {
   // A closed case gets its debrief, and a rejection, a test run or a theory that's ruled out gets
   // the page of its own session.
   claim if old app.screen is :debrief { debrief.show called }
-  claim if old app.screen is :reading(index, _) | :rejected(index, _) | :ruled_out(_, index) {
+  claim if old app.screen is :reading(index, _) | :rejected(index, _) | :ruled_out(_, _, index) {
     reader.page(index: index) called
   }
 
@@ -40,19 +40,21 @@ pub fn show(edit app: App) {
     or App.bring_back called
     or App.next_case called
 
-  claim if old app.screen is not :notebook { App.discard_chosen never called }
-  claim if old app.screen is not :notebook { App.bring_back never called }
+  claim if old app.screen is not :notebook(_) { App.discard_chosen never called }
+  claim if old app.screen is not :notebook(_) { App.bring_back never called }
 
-  // A refusal of `u` counts until a discard, another `u` or the next visit to the notebook.
-  claim match old app.screen {
-    :notebook | :ruled_out(_, _) => app.is_making_room == old app.is_making_room
-      or App.discard_chosen called
-      or App.bring_back called
-    else => not (app.screen is :notebook and app.is_making_room)
+  // A refusal of `u` counts until a discard, another `u` or the end of the visit to the notebook.
+  claim if app.screen.visit() is some(visit) {
+    match (old app).screen.visit() {
+      some(earlier) => visit.is_making_room == earlier.is_making_room
+        or App.discard_chosen called
+        or App.bring_back called
+      none => not visit.is_making_room
+    }
   }
 
   // The board, where theories are kept and loaded, and the notebook cost no star or test run.
-  claim if old app.screen is :board | :notebook | :ruled_out(_, _) {
+  claim if old app.screen is :board | :notebook(_) | :ruled_out(_, _, _) {
     identical(app.hunt, old app.hunt)
   }
 
@@ -81,8 +83,8 @@ pub fn show(edit app: App) {
     :board => board.show(edit app)
     :briefing => help.show(edit app)
     :scripting => lab.show(edit app)
-    :notebook => theories.show(edit app)
-    :ruled_out(theory, index) => reader.show_ruling(edit app, theory, index)
+    :notebook(_) => theories.show(edit app)
+    :ruled_out(visit, theory, index) => reader.show_ruling(edit app, visit, theory, index)
     :reading(index, is_fresh) => reader.show(edit app, index, is_fresh)
     :asking(question) => {
       board.show(edit app)
