@@ -51,7 +51,8 @@ pub data App {
   filter: Draft = Draft.new(),
   script: Draft = Draft.new(),  // The test run that's being written.
   shelf: Shelf = :matching,
-  selected: Size = 0,  // A row of the shelf's listing, or of the debrief's evidence.
+  session_row: Size = 0,   // The selected row of the shelf's listing.
+  evidence_row: Size = 0,  // The selected row of the debrief's evidence.
   notebook: Notebook = Notebook.new(),
   answer: Answer? = none,
 }
@@ -89,18 +90,18 @@ pub fn App.listing(self) -> List<Size> { @shelf.listing(@hunt.sessions, @filter.
 
 pub fn App.next_shelf(edit self) {
   @shelf = @shelf.next()
-  @selected = 0
+  @session_row = 0
 }
 
 pub fn App.read_selected(edit self) {
-  index = @listing().get(@selected) else return
+  index = @listing().get(@session_row) else return
   @screen = :reading(index, is_fresh: false)
 }
 
 // Turns to the session that's `offset` rows further down the list, if there is one.
 pub fn App.read_neighbor(edit self, offset: Int) {
-  if 0 <= @selected + offset < @listing().size {
-    @selected += offset
+  if 0 <= @session_row + offset < @listing().size {
+    @session_row += offset
     @read_selected()
   }
 }
@@ -258,7 +259,7 @@ pub fn App.submit(edit self) {
 
   seen = @hunt.sessions.size
   match @hunt.submit(@filter.steps()) {
-    :accepted => @start_debrief()
+    :accepted => @screen = :debrief
     :rejected(index) => {
       @shelf = :unexplained
       @select(index)
@@ -269,12 +270,7 @@ pub fn App.submit(edit self) {
 
 pub fn App.give_up(edit self) {
   @hunt.give_up()
-  @start_debrief()
-}
-
-fn App.start_debrief(edit self) {
   @screen = :debrief
-  @selected = 0
 }
 
 // Solving a case earns a promotion, if there's one left.
@@ -297,8 +293,8 @@ fn App.select(edit self, index: Size) {
   proved require index < @hunt.sessions.size
   claim never panics
   claim terminates
-  claim identical(self, App { ..old self, shelf: @shelf, selected: @selected })
-  claim @listing().get(@selected) == index
+  claim identical(self, App { ..old self, shelf: @shelf, session_row: @session_row })
+  claim @listing().get(@session_row) == index
 
   // Every session is on one of the first two shelves.
   spec home = if sequence.contains(@hunt.sessions[index].actions, @filter.steps()) { 0 } else { 1 }
@@ -308,5 +304,5 @@ fn App.select(edit self, index: Size) {
     @next_shelf()
   }
 
-  @selected = @listing().find(index) else panic("the listing has it")
+  @session_row = @listing().find(index) else panic("the listing has it")
 }

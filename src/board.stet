@@ -115,7 +115,7 @@ fn advice(app: App, tally: Tally) -> Text {
 
 fn session_list(edit app: App) {
   // Each row is a session of the case that belongs on the shelf, marked by the player's filter.
-  claim before session_row(index, session, filter) {
+  claim before list_row(index, session, filter) {
     (old app).hunt.sessions.get(index) == session
       and draft.spells((old app).filter.tokens, filter)
       and browse.belongs(session, (old app).shelf, filter)
@@ -132,12 +132,12 @@ fn session_list(edit app: App) {
 
   ui.separator()
   if listing.is_empty() { return ui.label(" No sessions here.", style: muted) }
-  app.selected = ui.list("sessions", listing.size, app.selected, row => {
-    line(session_row(listing[row], app.hunt.sessions[listing[row]], filter))
+  app.session_row = ui.list("sessions", listing.size, app.session_row, row => {
+    line(list_row(listing[row], app.hunt.sessions[listing[row]], filter))
   })
 }
 
-fn session_row(index: Size, session: Session, filter: [Step]) -> List<Run> {
+fn list_row(index: Size, session: Session, filter: [Step]) -> List<Run> {
   var runs: List<Run> = [
     run(" {widgets.session_name(index)} ", muted),
     run(widgets.author(session).pad_end(9)),

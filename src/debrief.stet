@@ -45,14 +45,14 @@ pub fn show_evidence(edit app: App) {
       and marks.steps == solution.steps
       and (old app).hunt.sessions.get(index) == session
       and not session.crashed
-      and solution.evidence.get((old app).selected) is some(evidence)
+      and solution.evidence.get((old app).evidence_row) is some(evidence)
       and index == evidence.session
       and parts.is_near_miss(session.actions, solution.steps, evidence.part)
       and marks.are_near_miss(evidence.part, session.actions)
   }
 
   solution = app.solution()
-  evidence = solution.evidence[app.selected]
+  evidence = solution.evidence[app.evidence_row]
   session = app.hunt.sessions[evidence.session]
   marks = Marks.near_miss(solution.steps, evidence.part, session.actions)
   headline = "With every other part, but {flaw(evidence.part, solution.steps)}, this ran clean."
@@ -71,7 +71,7 @@ pub fn show_evidence(edit app: App) {
 }
 
 fn evidence_list(edit app: App, solution: Solution) {
-  app.selected = ui.list("evidence", solution.evidence.size, app.selected, row => {
+  app.evidence_row = ui.list("evidence", solution.evidence.size, app.evidence_row, row => {
     evidence = solution.evidence[row]
     line([
       run(" {widgets.session_name(evidence.session)} ", muted),

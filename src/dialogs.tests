@@ -49,7 +49,8 @@ test "Down goes back to the list once the report's dialog has closed" {
   // The report is called off, rejected or accepted.
   _ = player.press(each("mh!{escape}", "mh!\r{escape}{home}", "mSh!\r"))
   _ = player.press(down)
-  expect player.app.selected == 1
+  app = player.app
+  expect (if app.screen is :debrief { app.evidence_row } else { app.session_row }) == 1
 }
 
 test "quitting in the middle of a case asks first" {

@@ -9,7 +9,7 @@ test "a test run starts from the filter's steps, and joins the counts" {
 
   expect player.press("r{left}s\r").contains("doesn't have your steps, and it ran clean")
   expect player.press(escape).contains("0 of 49")
-  expect player.app.listing()[player.app.selected] == 73
+  expect player.app.listing()[player.app.session_row] == 73
 }
 
 test "a canceled or empty script costs no run, and a fifth is refused" {

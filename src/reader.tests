@@ -21,7 +21,7 @@ test "the reader marks the filter's steps, and goes back to the same row" {
   expect page.contains("has your steps, and it crashed")
   expect page.lines().any(line => line.contains(" map ") and line.contains("◀ 1 of 2"))
   expect page.lines().any(line => line.contains(" horse ") and line.contains("◀ 2 of 2"))
-  expect player.press(escape).contains("Filter") and player.app.selected == 1
+  expect player.press(escape).contains("Filter") and player.app.session_row == 1
 }
 
 // Senior case 8131, with its bug as the filter.
