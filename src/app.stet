@@ -186,9 +186,9 @@ pub fn App.bring_back(edit self) {
 
   // The theory that's said to be back is chosen. It was next in line, and no longer waits.
   claim if @answer is some(:recall(:back(number, _))) {
-    (old @notebook).discarded.last() is some(next)
+    (old @notebook).discarded.first() is some(next)
       and @chosen_theory() == Theory { number, steps: next.steps }
-      and @notebook.discarded + [next] == (old @notebook).discarded
+      and [next] + @notebook.discarded == (old @notebook).discarded
   } else {
     @notebook == old @notebook and @visit().theory_row == (old self).visit().theory_row
   }

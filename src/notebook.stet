@@ -47,7 +47,7 @@ pub type Recall = back(number: Number, was: Number) | none_discarded | full
 pub type Notebook {
   slots: [List<Step>?; capacity] = [none; capacity],
 
-  // The discards that aren't back yet. The last is at the front of the line, and comes back next.
+  // The line of discards that aren't back yet. The first is at the front, and comes back next.
   // They're shared, since every key copies this.
   pub readonly discarded: List<Frozen<Theory>> = [],
 }
@@ -160,15 +160,15 @@ pub fn Notebook.discard(edit self, number: Number, is_making_room: Bool) {
 
   steps = @slots[number - 1].take() else return
   theory = Frozen.of(Theory { number, steps })
-  if is_making_room { @discarded.insert(0, theory) } else { @discarded.push(theory) }
+  if is_making_room { @discarded.push(theory) } else { @discarded.insert(0, theory) }
 }
 
 // The theory waits once, just as it was, at one end of the line of earlier discards.
 pub spec fn Notebook.has_lined_up(self, theory: Theory, earlier: Notebook, at_back: Bool) -> Bool {
   if at_back {
-    @discarded.first()?.value == theory and @discarded[1..] == earlier.discarded
-  } else {
     @discarded.last()?.value == theory and @discarded[..@discarded.size - 1] == earlier.discarded
+  } else {
+    @discarded.first()?.value == theory and @discarded[1..] == earlier.discarded
   }
 }
 
@@ -184,8 +184,8 @@ pub fn Notebook.bring_back(edit self) -> Recall {
 
   // That discard is used up, and its steps are back, under its old number if that's free.
   claim if result is :back(number, was) {
-    (old @discarded).last() is some(next)
-      and @discarded == (old @discarded)[..(old @discarded).size - 1]
+    (old @discarded).first() is some(next)
+      and @discarded == (old @discarded)[1..]
       and @get(number) == next.steps
       and was == next.number
       and (number == was) == ((old self).get(was) is none)
@@ -200,11 +200,11 @@ pub fn Notebook.bring_back(edit self) -> Recall {
     }
   }
 
-  theory = @discarded.last() else return :none_discarded
+  theory = @discarded.first() else return :none_discarded
   number = @place_for(theory.number) else return :full
   @slots[number - 1] = theory.steps
   recall = Recall.back(number, theory.number)
-  _ = @discarded.pop()
+  _ = @discarded.remove(0)
   recall
 }
 
