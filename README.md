@@ -67,8 +67,8 @@ The screens are tested against a plain model of the game, on generated moves (sr
 | In src/ | What it has |
 |-|-|
 | action, sequence, attempt, parts, marks | Actions, matching, how far a session gets, the parts of a sequence, and what a page marks |
-| compare, implication, progress_bits | Telling a report from the bug, and one theory from another |
+| report_search, theory_search, progress_bits | Telling a report from the bug, and one theory from another |
 | mystery, noise, story | Inventing a bug and its playtests, and their words |
 | case, browse, notebook, draft, app | The rules of a case, the counts and lists, the theories, the line editor, and the interface's state |
 | view, board, reader, theories, lab, dialogs, debrief, help, widgets | The screens and their keys |
-| sequence_proof, implication_proof, mystery_proof | Why matching and comparing theories are right, and why every case has its near misses |
+| sequence_proof, theory_search_proof, mystery_proof | Why matching and comparing theories are right, and why every case has its near misses |

@@ -5,8 +5,7 @@ import ./app { App }
 import ./browse { Count, Shelf, Tally }
 import ./case { Session }
 import ./draft
-import ./implication { most_pieces }
-import ./notebook { Keeping }
+import ./notebook { Keeping, most_pieces }
 import ./sequence { Step }
 import ./widgets { line, muted, run }
 

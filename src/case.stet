@@ -2,11 +2,11 @@
 // module, which gives it out only when the case is closed.
 import random
 import ./action { Action, has_no_double }
-import ./compare { are_equivalent }
 import ./mystery { Coincidence, Level, Mystery }
 import ./noise
 import ./parts { Part, is_misleading, is_near_miss, is_part, parts_of, shows_it_matters }
-import ./sequence { Step, contains, matches }
+import ./report_search
+import ./sequence { Step, are_equivalent, contains, matches }
 
 pub const test_run_count = 4
 pub const most_stars = 3
@@ -191,7 +191,7 @@ pub fn Case.submit(edit self, report: [Step]) -> Verdict {
     result == :rejected(index) and @sessions == old @sessions
   }
 
-  shortest = compare.find_disagreement(report, @solution.steps) else {
+  shortest = report_search.find_disagreement(report, @solution.steps) else {
     @status = :solved
     return :accepted
   }
@@ -236,7 +236,7 @@ pub fn Case.in_hindsight(self, report: [Step]) -> Bool? {
   claim if @status is :open { result is none } else { result == @is_right(report) }
 
   solution = try @revealed()
-  compare.find_disagreement(report, solution.steps) is none
+  report_search.find_disagreement(report, solution.steps) is none
 }
 
 // Each rejected report costs a star, but a solved case always keeps one.

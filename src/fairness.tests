@@ -1,8 +1,8 @@
 // Checks that a case can be won by reasoning. The detective here sees only what a player does.
 import ./action { Action }
 import ./case { Case }
-import ./compare
 import ./mystery { Level }
+import ./report_search
 import ./sequence { Step, matches }
 
 fn complexity(steps: [Step]) -> Int { steps.sum(step => 1 + step.without.size) }
@@ -49,7 +49,7 @@ fn deduce(edit hunt: Case) -> List<Step> {
 
 // The script that splits the theories most evenly, or none if they all mean the same.
 fn most_telling_script(theories: [List<Step>]) -> List<Action>? {
-  scripts = theories.filter_map(other => compare.find_disagreement(theories[0], other))
+  scripts = theories.filter_map(other => report_search.find_disagreement(theories[0], other))
   scripts.min_by(
     script => (2 * theories.count(steps => matches(steps, script)) - theories.size).abs()
   )

@@ -1,9 +1,9 @@
 // A plain model of the whole game, written from the rules and not from the code. agreement.tests
 // compares the screens with it.
 import ./action { Action }
-import ./compare
 import ./helpers { model_contains, sequence_of, token_of }
 import ./playing { Player }
+import ./report_search
 import ./sequence { Step }
 
 // A Letter picks one of the case's own actions, so that filters often match some sessions.
@@ -91,7 +91,8 @@ pub fn Model.fitting(self) -> List<Int> {
 }
 
 pub fn Model.twin_of(self, steps: [Step]) -> Int? {
-  @numbers().first_where(number => compare.find_disagreement(@theories[number], steps) is none)
+  @numbers()
+    .first_where(number => report_search.find_disagreement(@theories[number], steps) is none)
 }
 
 // A theory's two rows in the notebook.

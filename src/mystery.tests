@@ -1,5 +1,5 @@
-import ./compare
 import ./helpers { has_a_double, model_contains }
+import ./report_search
 
 fn invented(level: Level, seed: Int) -> Mystery {
   var rng = random.new(seed)
@@ -39,7 +39,7 @@ test "a coincidence fits every playtest, and is wrong" (level: Level, seed: u32)
     rival = coincidence.rival(mystery.hidden)
     expect mystery.playtests.filter(each => model_contains(each.actions, rival))
       == mystery.crashes()
-    expect compare.find_disagreement(rival, mystery.hidden) is not none
+    expect report_search.find_disagreement(rival, mystery.hidden) is not none
   }
 }
 

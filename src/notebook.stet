@@ -2,14 +2,21 @@
 // can't cost anything or give a hint.
 import ./action { Action }
 import ./case { Session, disproves }
-import ./compare { are_equivalent }
-import ./implication { is_short, most_pieces }
-import ./sequence { Step, contains, matches }
+import ./sequence { Step, are_equivalent, contains, matches }
+import ./theory_search
 
 pub const capacity = 9
 pub type Number = Int where 1 <= it <= capacity
 const numbers: List<Number> = List.filled_by(capacity, at => at + 1)
 pub data Theory { number: Number, steps: List<Step> }
+
+// A theory may only have this many steps and bans, since the work of comparing two grows
+// exponentially with their number.
+pub const most_pieces = 40
+
+pub spec fn is_short(steps: [Step]) -> Bool {
+  steps.size + steps.sum(step => step.without.size) <= most_pieces
+}
 
 // Returns the index of the first session that contradicts the theory, or none if it still fits.
 pub fn Theory.ruled_out_by(self, sessions: [Session]) -> Size? {
@@ -134,7 +141,7 @@ pub fn Notebook.keep(edit self, steps: [Step]) -> Keeping {
   if steps.is_empty() { return :no_step }
   if steps.sum(step => 1 + step.without.size) > most_pieces { return :too_long }
   for theory in @theories() {
-    if implication.mean_the_same(theory.steps, steps) { return :same_as(theory.number) }
+    if theory_search.mean_the_same(theory.steps, steps) { return :same_as(theory.number) }
   }
 
   free = @slots.find_where(slot => slot is none) else return :full

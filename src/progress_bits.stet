@@ -25,7 +25,7 @@ pub spec fn is_safe(done: Int, steps: [Step]) -> Bool {
   done == steps.size or (0 <= done < steps.size and steps[done].without.is_empty())
 }
 
-pub spec fn is_progress(progress: u64, steps: [Step], actions: [Action]) -> Bool {
+pub spec fn encodes_progress(progress: u64, steps: [Step], actions: [Action]) -> Bool {
   every done in 0..64 { has_bit(progress, done) == has_reached(done, steps, actions) }
 }
 

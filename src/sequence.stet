@@ -27,6 +27,11 @@ pub spec fn are_steps_at(places: [Int], actions: [Action], steps: [Step]) -> Boo
     }
 }
 
+// No session, of any length, contains one of them and not the other.
+pub spec fn are_equivalent(first: [Step], second: [Step]) -> Bool {
+  every actions: [Action] { contains(actions, first) == contains(actions, second) }
+}
+
 pub fn matches(steps: [Step], actions: [Action]) -> Bool {
   claim result == contains(actions, steps)
 

@@ -1,5 +1,6 @@
 import random
 import ./helpers { FewActions, FewStep, sequence_of, widened }
+import ./report_search
 
 fn same(first: Str, second: Str) -> Bool { mean_the_same(sequence_of(first), sequence_of(second)) }
 
@@ -21,7 +22,7 @@ test "the answer agrees with the search for a disagreement" (few: List<(FewStep,
   pairs = few.first_items(6)
   first = widened(pairs.map(((step, _)) => step))
   second = widened(pairs.map(((step, without)) => FewStep { ..step, without }))
-  expect mean_the_same(first, second) == (compare.find_disagreement(first, second) is none)
+  expect mean_the_same(first, second) == (report_search.find_disagreement(first, second) is none)
 }
 
 test "the longest theories are compared quickly, with many bans" {

@@ -1,23 +1,16 @@
-// Decides whether two of the player's sequences mean the same. The search in compare is quick only
-// because one of its sequences is the bug, which is short. On two of 60 pieces it can take seconds,
-// and on longer ones it never comes back.
+// Decides whether two theories mean the same, so that the notebook can refuse a twin. report_search
+// could say so too, but it's quick only if one sequence is as short as a bug. On two of 60 pieces
+// it can take seconds, and on longer ones it never comes back.
 //
 // This one follows the first sequence a step at a time, and tries to dodge the second. It drops any
 // session that has got at least as far with the second, in every way, as one that it has kept. That
 // can still leave thousands, so each has to be cheap.
-part implication_proof
+part theory_search_proof
 
 import ./action { Action }
-import ./compare { are_equivalent }
-import ./progress_bits { Masks, is_progress, is_safe }
-import ./sequence { Step, contains, has_reached, matches, spoils }
-
-// The work grows exponentially with the number of pieces, so a theory may only have this many.
-pub const most_pieces = 40
-
-pub spec fn is_short(steps: [Step]) -> Bool {
-  steps.size + steps.sum(step => step.without.size) <= most_pieces
-}
+import ./notebook { is_short }
+import ./progress_bits { Masks, encodes_progress, is_safe }
+import ./sequence { Step, are_equivalent, contains, has_reached, matches, spoils }
 
 // A session, and how far it has got with the second sequence. An attempt that nothing can spoil is
 // worth all the shorter ones, so `reach` is the progress with those added.
@@ -37,7 +30,7 @@ pub fn mean_the_same(first: [Step], second: [Step]) -> Bool {
 }
 
 fn implies(first: [Step], second: [Step]) -> Bool {
-  proved require second.size <= most_pieces
+  proved require is_short(second)
   claim result == every actions: [Action] {
     if contains(actions, first) { contains(actions, second) }
   }
@@ -141,8 +134,8 @@ fn Dodge.successors(self, done: Size, first: [Step], second: [Step], masks: Mask
 }
 
 fn Dodge.followed_by(self, action: Action, second: [Step], masks: Masks) -> Dodge {
-  proved require masks.are_for(second) and is_accurate(self, second)
-  claim result.actions == @actions + [action] and is_accurate(result, second)
+  proved require masks.are_for(second) and tracks_second(self, second)
+  claim result.actions == @actions + [action] and tracks_second(result, second)
 
   progress = masks.advance(@progress, action)
   reach = progress | progress_bits.filled_below(progress & masks.safe)
@@ -150,7 +143,7 @@ fn Dodge.followed_by(self, action: Action, second: [Step], masks: Masks) -> Dodg
 }
 
 fn Dodge.is_as_good_as(self, other: Dodge, second: [Step]) -> Bool {
-  proved require is_accurate(self, second) and is_accurate(other, second)
+  proved require tracks_second(self, second) and tracks_second(other, second)
   claim if result { is_behind(@actions, other.actions, second) }
 
   progress_bits.is_subset(@reach, other.reach)

@@ -1,7 +1,12 @@
-// Tells two sequences apart. Different spellings can mean the same, as "horse, then map" does with
-// and without "no horse in between", so this searches for a session on which they disagree.
+// Judges a report. Different spellings can mean the same, as "horse, then map" does with and
+// without "no horse in between", so this searches for a session on which the report and the bug
+// disagree.
+//
+// This is quick only because the bug is short. Two theories may both be long, so they have their
+// own search, theory_search, which only answers yes or no. A test checks each search against the
+// other.
 import ./action { Action }
-import ./sequence { Step, contains, is_progress }
+import ./sequence { Step, are_equivalent, contains, is_progress }
 
 // A session, and how far it has got with each of the two sequences.
 data Trial { actions: List<Action>, first: List<Bool>, second: List<Bool> }
@@ -21,8 +26,7 @@ pub fn find_disagreement(first: [Step], second: [Step]) -> List<Action>? {
   ]
   var explored = 0
   while explored < trials.size {
-    // Each trial's progress is the one that its session really makes.
-    invariant every each in trials { is_accurate(each, first, second) }
+    invariant every each in trials { tracks_both(each, first, second) }
 
     // The two sequences agree on all that's been explored, and it leads to nothing new.
     invariant every at in 0..explored { is_settled(trials[at], trials, first, second) }
@@ -50,12 +54,12 @@ pub fn find_disagreement(first: [Step], second: [Step]) -> List<Action>? {
 }
 
 fn add_successors(edit trials: List<Trial>, trial: Trial, first: [Step], second: [Step]) {
-  proved require is_accurate(trial, first, second)
-  proved require every each in trials { is_accurate(each, first, second) }
+  proved require tracks_both(trial, first, second)
+  proved require every each in trials { tracks_both(each, first, second) }
   claim if are_distinct(old trials) { are_distinct(trials) }
   claim trials.size >= (old trials).size
   claim every at in 0..(old trials).size { trials[at] == (old trials)[at] }
-  claim every each in trials { is_accurate(each, first, second) }
+  claim every each in trials { tracks_both(each, first, second) }
   claim every action: Action { has_successor(trial, action, trials, first, second) }
 
   for done, action in Action.all {
@@ -69,8 +73,8 @@ fn add_successors(edit trials: List<Trial>, trial: Trial, first: [Step], second:
 }
 
 fn Trial.followed_by(self, action: Action, first: [Step], second: [Step]) -> Trial {
-  proved require is_accurate(self, first, second)
-  claim is_accurate(result, first, second) and is_successor(result, self, action, first, second)
+  proved require tracks_both(self, first, second)
+  claim tracks_both(result, first, second) and is_successor(result, self, action, first, second)
 
   Trial {
     actions: @actions + [action],
@@ -79,12 +83,8 @@ fn Trial.followed_by(self, action: Action, first: [Step], second: [Step]) -> Tri
   }
 }
 
-// No session, of any length, contains one of them and not the other.
-pub spec fn are_equivalent(first: [Step], second: [Step]) -> Bool {
-  every actions: [Action] { contains(actions, first) == contains(actions, second) }
-}
-
-spec fn is_accurate(trial: Trial, first: [Step], second: [Step]) -> Bool {
+// The trial's progress through both sequences is the one that its session really makes.
+spec fn tracks_both(trial: Trial, first: [Step], second: [Step]) -> Bool {
   is_progress(trial.first, first, trial.actions)
     and is_progress(trial.second, second, trial.actions)
 }
@@ -118,7 +118,7 @@ spec fn has_successor(
 
 // The sequences agree on this trial, and every action leads from it to one of the trials.
 spec fn is_settled(trial: Trial, trials: [Trial], first: [Step], second: [Step]) -> Bool {
-  is_accurate(trial, first, second)
+  tracks_both(trial, first, second)
     and trial.first[first.size] == trial.second[second.size]
     and every action: Action { has_successor(trial, action, trials, first, second) }
 }
@@ -187,7 +187,7 @@ proof fn binary_is_unique(one: [Bool], other: [Bool]) {
 
 // A progress is a fixed number of Bools, so there are only so many different trials.
 proof fn trials_run_out(trials: [Trial], first: [Step], second: [Step]) {
-  require are_distinct(trials) and every trial in trials { is_accurate(trial, first, second) }
+  require are_distinct(trials) and every trial in trials { tracks_both(trial, first, second) }
   claim trials.size <= 2.power(first.size + second.size + 2)
 
   prove every j in 0..trials.size {

@@ -1,18 +1,20 @@
 // Why the few dodges that are kept can stand for every session.
-part of implication
+part of theory_search
 
 // The dodge's session has `done` steps of the first sequence, and its progress is accurate.
 spec fn is_real(dodge: Dodge, done: Int, first: [Step], second: [Step]) -> Bool {
-  has_reached(done, first, dodge.actions) and is_accurate(dodge, second)
+  has_reached(done, first, dodge.actions) and tracks_second(dodge, second)
 }
 
-spec fn is_accurate(dodge: Dodge, second: [Step]) -> Bool {
+spec fn tracks_second(dodge: Dodge, second: [Step]) -> Bool {
   opaque
 
-  second.size < 64 and is_progress(dodge.progress, second, dodge.actions) and every done in 0..64 {
-    has_bit(dodge.reach, done)
-      == (has_reached(done, second, dodge.actions) or is_safely_past(done, second, dodge.actions))
-  }
+  second.size < 64
+    and encodes_progress(dodge.progress, second, dodge.actions)
+    and every done in 0..64 {
+      has_bit(dodge.reach, done)
+        == (has_reached(done, second, dodge.actions) or is_safely_past(done, second, dodge.actions))
+    }
 }
 
 // For each attempt in one session, the other has one as long, or a longer one that can't be
