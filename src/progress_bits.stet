@@ -21,12 +21,8 @@ pub spec fn Masks.are_for(self, steps: [Step]) -> Bool {
     }
 }
 
-pub spec fn is_safe(done: Int, steps: [Step]) -> Bool {
+spec fn is_safe(done: Int, steps: [Step]) -> Bool {
   done == steps.size or (0 <= done < steps.size and steps[done].without.is_empty())
-}
-
-pub spec fn encodes_progress(progress: u64, steps: [Step], actions: [Action]) -> Bool {
-  every done in 0..64 { has_bit(progress, done) == has_reached(done, steps, actions) }
 }
 
 pub fn Masks.of(steps: [Step]) -> Masks {
@@ -57,7 +53,7 @@ fn bits_where(is_set: fn(Size) -> Bool) -> u64 {
   word
 }
 
-pub fn Masks.advance(self, progress: u64, action: Action) -> u64 {
+fn Masks.advance(self, progress: u64, action: Action) -> u64 {
   proved require @advanced.size == Action.all.size and @spoiled.size == Action.all.size
   claim every done in 0..64 {
     has_bit(result, done)
@@ -68,8 +64,52 @@ pub fn Masks.advance(self, progress: u64, action: Action) -> u64 {
   ((progress & @advanced[Int(action)]) <<% 1) | (progress & ~@spoiled[Int(action)])
 }
 
+// An attempt that nothing can spoil is worth all the shorter ones, so `reach` is `attempts` with
+// those added.
+pub type Progress { attempts: u64, reach: u64 }
+
+// This is the progress that the session really makes.
+pub spec fn Progress.is_of(self, actions: [Action], steps: [Step]) -> Bool {
+  steps.size < 64
+    and every done in 0..64 {
+      has_bit(@attempts, done) == has_reached(done, steps, actions)
+    }
+    and every done in 0..64 {
+      has_bit(@reach, done)
+        == (has_reached(done, steps, actions) or is_safely_past(done, steps, actions))
+    }
+}
+
+pub spec fn is_safely_past(done: Int, steps: [Step], actions: [Action]) -> Bool {
+  any later in 0..=steps.size {
+    later > done and has_reached(later, steps, actions) and is_safe(later, steps)
+  }
+}
+
+// Before any action, there's just the attempt that has no steps yet.
+pub fn Progress.start() -> Progress { Progress { attempts: 1, reach: 1 } }
+
+pub fn Progress.after(self, action: Action, masks: Masks) -> Progress {
+  proved require masks.advanced.size == Action.all.size and masks.spoiled.size == Action.all.size
+
+  attempts = masks.advance(@attempts, action)
+  Progress { attempts, reach: attempts | filled_below(attempts & masks.safe) }
+}
+
+pub fn Progress.has_finished(self, steps: [Step]) -> Bool {
+  proved require steps.size < 64
+
+  ((@attempts >> steps.size) & 1) == 1
+}
+
+// The other has got at least as far, in every way.
+pub fn Progress.is_within(self, other: Progress) -> Bool { is_subset(@reach, other.reach) }
+
+// An order for all progress, in which one comes before any other that it's within.
+pub fn Progress.comes_before(self, other: Progress) -> Bool { @reach < other.reach }
+
 // Sets every bit below the highest one that's set.
-pub fn filled_below(word: u64) -> u64 {
+fn filled_below(word: u64) -> u64 {
   claim every at in 0..64 {
     has_bit(result, at) == any higher in 0..64 { higher >= at and has_bit(word, higher) }
   }
@@ -77,7 +117,7 @@ pub fn filled_below(word: u64) -> u64 {
   if word == 0 { 0 } else { u64.max_value() >> word.leading_zeros() }
 }
 
-pub fn is_subset(one: u64, other: u64) -> Bool {
+fn is_subset(one: u64, other: u64) -> Bool {
   claim if result {
     every at in 0..64 {
       if has_bit(one, at) { has_bit(other, at) }

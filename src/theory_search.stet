@@ -9,12 +9,13 @@ part theory_search_proof
 
 import ./action { Action }
 import ./notebook { is_short }
-import ./progress_bits { Masks, encodes_progress, is_safe }
+import ./progress_bits { Masks, Progress, is_safely_past }
 import ./sequence { Step, are_equivalent, contains, has_reached, matches, spoils }
 
-// A session, and how far it has got with the second sequence. An attempt that nothing can spoil is
-// worth all the shorter ones, so `reach` is the progress with those added.
-data Dodge { actions: List<Action>, progress: u64, reach: u64 }
+// A session, and how far it has got with the second sequence. The search decides by the progress
+// alone, and `actions` is there only for the proof. It can't be a ProofOnly, since the proof needs
+// a session that's short enough to be a real list.
+data Dodge { actions: List<Action>, progress: Progress }
 
 pub fn mean_the_same(first: [Step], second: [Step]) -> Bool {
   proved require is_short(first) and is_short(second)
@@ -36,7 +37,7 @@ fn implies(first: [Step], second: [Step]) -> Bool {
   }
 
   masks = Masks.of(second)
-  start: List<Dodge> = [Dodge { actions: [], progress: 1, reach: 1 }]
+  start: List<Dodge> = [Dodge { actions: [], progress: Progress.start() }]
   var dodges = wander(start, 0, first, second, masks)
   for done, step in first {
     invariant every dodge in dodges { is_real(dodge, done, first, second) }
@@ -51,7 +52,7 @@ fn implies(first: [Step], second: [Step]) -> Bool {
   }
 
   proof the_last_dodges_decide(dodges, first, second)
-  dodges.all(dodge => ((dodge.progress >> second.size) & 1) == 1)
+  dodges.all(dodge => dodge.progress.has_finished(second))
 }
 
 // Returns the best dodges that go on from these, with `done` steps of the first sequence behind
@@ -101,7 +102,7 @@ fn wander(starts: [Dodge], done: Size, first: [Step], second: [Step], masks: Mas
   kept
 }
 
-fn reaches_less(one: Dodge, other: Dodge) -> Bool { one.reach < other.reach }
+fn reaches_less(one: Dodge, other: Dodge) -> Bool { one.progress.comes_before(other.progress) }
 
 fn push_all(edit pending: Heap<Dodge>, dodges: [Dodge]) {
   claim is_permutation(pending.items(), (old pending).items() + dodges)
@@ -137,14 +138,12 @@ fn Dodge.followed_by(self, action: Action, second: [Step], masks: Masks) -> Dodg
   proved require masks.are_for(second) and tracks_second(self, second)
   claim result.actions == @actions + [action] and tracks_second(result, second)
 
-  progress = masks.advance(@progress, action)
-  reach = progress | progress_bits.filled_below(progress & masks.safe)
-  Dodge { actions: @actions + [action], progress, reach }
+  Dodge { actions: @actions + [action], progress: @progress.after(action, masks) }
 }
 
 fn Dodge.is_as_good_as(self, other: Dodge, second: [Step]) -> Bool {
   proved require tracks_second(self, second) and tracks_second(other, second)
   claim if result { is_behind(@actions, other.actions, second) }
 
-  progress_bits.is_subset(@reach, other.reach)
+  @progress.is_within(other.progress)
 }

@@ -9,12 +9,7 @@ spec fn is_real(dodge: Dodge, done: Int, first: [Step], second: [Step]) -> Bool 
 spec fn tracks_second(dodge: Dodge, second: [Step]) -> Bool {
   opaque
 
-  second.size < 64
-    and encodes_progress(dodge.progress, second, dodge.actions)
-    and every done in 0..64 {
-      has_bit(dodge.reach, done)
-        == (has_reached(done, second, dodge.actions) or is_safely_past(done, second, dodge.actions))
-    }
+  dodge.progress.is_of(dodge.actions, second)
 }
 
 // For each attempt in one session, the other has one as long, or a longer one that can't be
@@ -24,12 +19,6 @@ spec fn is_behind(one: [Action], other: [Action], steps: [Step]) -> Bool {
     if has_reached(done, steps, one) {
       has_reached(done, steps, other) or is_safely_past(done, steps, other)
     }
-  }
-}
-
-spec fn is_safely_past(done: Int, steps: [Step], actions: [Action]) -> Bool {
-  any later in 0..=steps.size {
-    later > done and has_reached(later, steps, actions) and is_safe(later, steps)
   }
 }
 
