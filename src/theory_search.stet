@@ -65,37 +65,24 @@ fn wander(starts: [Dodge], done: Size, first: [Step], second: [Step], masks: Mas
   claim is_closed(result, result, done, first, second)
 
   var kept = List<Dodge>(), pending = Heap.of(copy starts, reaches_less)
+  spec at_first = Search { kept, pending: starts, starts, done, first, second }
 
   // The one that has got least far goes first, since it makes the most others needless.
   while not pending.is_empty() {
     invariant every dodge in kept { is_real(dodge, done, first, second) }
     invariant every dodge in pending.items() { is_real(dodge, done, first, second) }
+    invariant Search { ..at_first, kept, pending: pending.items() }.has_lost_nothing()
 
-    // The starts, and all that the kept dodges lead to, are covered by one that's kept or pending.
-    invariant are_covered(starts, kept, pending.items(), second)
-    invariant is_closed(kept, pending.items(), done, first, second)
-
-    spec (was_kept, was_pending) = (kept, pending.items())
+    spec search = Search { ..at_first, kept, pending: pending.items() }
     dodge = pending.pop(reaches_less) else panic("one is pending")
     spec (next, rest) = (dodge, pending.items())
     if kept.any(other => other.is_as_good_as(dodge, second)) {
-      proof dropping_loses_nothing(next, was_pending, rest, kept, starts, done, first, second)
+      proof dropping_loses_nothing(search, next, rest)
     } else {
       successors = dodge.successors(done, first, second, masks)
       push_all(edit pending, successors)
       kept.push(dodge)
-      proof keeping_loses_nothing(
-        next,
-        was_pending,
-        rest,
-        successors,
-        pending.items(),
-        was_kept,
-        starts,
-        done,
-        first,
-        second,
-      )
+      proof keeping_loses_nothing(search, next, rest, successors, pending.items())
     }
   }
 

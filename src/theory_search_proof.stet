@@ -167,48 +167,46 @@ proof fn finishing_is_always_containing(steps: [Step]) {
   }
 }
 
-spec fn are_covered(dodges: [Dodge], kept: [Dodge], pending: [Dodge], second: [Step]) -> Bool {
-  every dodge in dodges {
-    covers(kept, dodge.actions, second) or covers(pending, dodge.actions, second)
+// Where `wander` has got to, and what it was asked.
+spec data Search {
+  kept: [Dodge],
+  pending: [Dodge],
+  starts: [Dodge],
+  done: Size,
+  first: [Step],
+  second: [Step],
+}
+
+// The starts, and all that the kept dodges lead to, are covered by one that's kept or pending.
+spec fn Search.has_lost_nothing(self) -> Bool {
+  is_closed(@kept, @pending, @done, @first, @second) and every dodge in @starts {
+    covers(@kept, dodge.actions, @second) or covers(@pending, dodge.actions, @second)
   }
 }
 
 // `rest` is what was pending, less the dodge that `wander` has taken out.
-proof fn dropping_loses_nothing(
-  dodge: Dodge,
-  pending: [Dodge],
-  rest: [Dodge],
-  kept: [Dodge],
-  starts: [Dodge],
-  done: Size,
-  first: [Step],
-  second: [Step],
-) {
-  require is_permutation(rest + [dodge], pending) and covers(kept, dodge.actions, second)
-  require are_covered(starts, kept, pending, second)
-    and is_closed(kept, pending, done, first, second)
-  claim are_covered(starts, kept, rest, second) and is_closed(kept, rest, done, first, second)
+proof fn dropping_loses_nothing(search: Search, dodge: Dodge, rest: [Dodge]) {
+  require search.has_lost_nothing() and is_permutation(rest + [dodge], search.pending)
+  require covers(search.kept, dodge.actions, search.second)
+  claim Search { ..search, pending: rest }.has_lost_nothing()
 }
 
+// What's `pending` now is that `rest`, with the dodge's successors.
 proof fn keeping_loses_nothing(
+  search: Search,
   dodge: Dodge,
-  pending: [Dodge],
   rest: [Dodge],
   successors: [Dodge],
-  after: [Dodge],
-  kept: [Dodge],
-  starts: [Dodge],
-  done: Size,
-  first: [Step],
-  second: [Step],
+  pending: [Dodge],
 ) {
-  require is_permutation(rest + [dodge], pending) and is_permutation(after, rest + successors)
-  require every action: Action { is_followed(dodge, action, successors, done, first, second) }
-  require are_covered(starts, kept, pending, second)
-    and is_closed(kept, pending, done, first, second)
-  claim are_covered(starts, kept + [dodge], after, second)
-    and is_closed(kept + [dodge], after, done, first, second)
+  require search.has_lost_nothing() and is_permutation(rest + [dodge], search.pending)
+  require is_permutation(pending, rest + successors)
+  require every action: Action {
+    is_followed(dodge, action, successors, search.done, search.first, search.second)
+  }
 
-  permutation_has_same_items(after, rest + successors)
-  prove every other in pending { other == dodge or after.has(other) }
+  claim Search { ..search, kept: search.kept + [dodge], pending }.has_lost_nothing()
+
+  permutation_has_same_items(pending, rest + successors)
+  prove every other in search.pending { other == dodge or pending.has(other) }
 }
