@@ -42,11 +42,10 @@ pub table Shelf | title: Str {
 pub fn Shelf.next(self) -> Shelf { Shelf.all[(Int(self) + 1) % Shelf.all.size] }
 
 fn Shelf.holds(self, session: Session, filter: [Step]) -> Bool {
-  is_match = matches(filter, session.actions)
   match self {
-    :matching => is_match
-    :left_out => not is_match
-    :unexplained => is_match != session.crashed
+    :matching => matches(filter, session.actions)
+    :left_out => not matches(filter, session.actions)
+    :unexplained => session.contradicts(filter)
     :crashes => session.crashed
   }
 }

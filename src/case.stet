@@ -198,8 +198,7 @@ pub fn Case.submit(edit self, report: [Step]) -> Verdict {
 
   // A session that the player overlooked comes first, since it gives nothing new away.
   @rejections += 1
-  if @sessions.find_where(session => session.crashed != matches(report, session.actions))
-      is some(index) {
+  if @sessions.find_where(session => session.contradicts(report)) is some(index) {
     return :rejected(index)
   }
 
@@ -214,6 +213,12 @@ pub spec fn Case.is_right(self, report: [Step]) -> Bool { are_equivalent(report,
 // It followed the report and ran clean, or it crashed without following it.
 pub spec fn disproves(session: Session, report: [Step]) -> Bool {
   if contains(session.actions, report) { not session.crashed } else { session.crashed }
+}
+
+pub fn Session.contradicts(self, steps: [Step]) -> Bool {
+  claim result == disproves(self, steps)
+
+  @crashed != matches(steps, @actions)
 }
 
 pub fn Case.give_up(edit self) {

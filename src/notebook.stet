@@ -27,7 +27,7 @@ pub fn Theory.ruled_out_by(self, sessions: [Session]) -> Size? {
       and every earlier in 0..index { not disproves(sessions[earlier], @steps) }
   }
 
-  sessions.find_where(session => session.crashed != matches(@steps, session.actions))
+  sessions.find_where(session => session.contradicts(@steps))
 }
 
 pub spec fn fits(steps: [Step], sessions: [Session]) -> Bool {
