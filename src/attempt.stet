@@ -21,10 +21,7 @@ pub fn furthest_attempt(steps: [Step], actions: [Action]) -> Attempt {
     places: locate(opening, actions) else panic("the session has this opening"),
   }
 
-  after = followed[done - 1] + 1
-  gap = actions[after..].find_where(action => next.without.has(action))
-    else panic("only a ban can have stopped the next step")
-  Attempt { places: followed[..done], spoiler: after + gap }
+  stopped_by_ban(followed[..done], next, actions)
 }
 
 // If only its bans keep the session from having the steps, this returns the attempt that gets
@@ -39,13 +36,18 @@ pub fn spoiled_attempt(steps: [Step], actions: [Action]) -> Attempt? {
     invariant not contains(actions, unbanned(steps, from: done))
 
     places = locate(unbanned(steps, from: done), actions) else continue
-    after = places[done - 1] + 1
-    gap = actions[after..places[done]].find_where(action => steps[done].without.has(action))
-      else panic("only a ban can have stopped the next step")
-    return Attempt { places: places[..done], spoiler: after + gap }
+    return stopped_by_ban(places[..done], steps[done], actions)
   }
 
   none
+}
+
+// The attempt at these places, whose spoiler is the first action after them that `next` bans.
+fn stopped_by_ban(places: [Size], next: Step, actions: [Action]) -> Attempt {
+  after = places[places.size - 1] + 1
+  gap = actions[after..].find_where(action => next.without.has(action))
+    else panic("only a ban can have stopped the next step")
+  Attempt { places, spoiler: after + gap }
 }
 
 // The steps, with no bans on the one at `from` or on those after it.
@@ -149,8 +151,8 @@ proof fn no_attempt_is_longer(done: Size, steps: [Step], actions: [Action]) {
 proof fn following_is_containing(done: Size, steps: [Step], actions: [Action]) {
   require done < steps.size
 
-  spec unbanned = steps[..done] + [Step { action: steps[done].action }]
-  claim contains(actions, unbanned) or never_follows(done, steps, actions)
+  spec with_next = steps[..done] + [Step { action: steps[done].action }]
+  claim contains(actions, with_next) or never_follows(done, steps, actions)
 
   prove every places: [Int] {
     every at in 0..actions.size {
@@ -158,7 +160,7 @@ proof fn following_is_containing(done: Size, steps: [Step], actions: [Action]) {
           and are_steps_at(places, actions, steps)
           and (done == 0 or places[done - 1] < at)
           and actions[at] == steps[done].action {
-        are_steps_at(places + [at], actions, unbanned)
+        are_steps_at(places + [at], actions, with_next)
       }
     }
   }

@@ -1,5 +1,6 @@
 // The parts of a sequence, and the evidence that each one matters.
 import ./action { Action }
+import ./attempt { unbanned }
 import ./sequence { Step, contains, matches }
 
 // Each case holds the index of a step. A ban or an order concerns that step and the one before it.
@@ -136,7 +137,7 @@ pub spec fn is_misleading(actions: [Action], steps: [Step], part: Part) -> Bool 
 pub fn misleads(actions: [Action], steps: [Step], part: Part) -> Bool {
   claim result == is_misleading(actions, steps, part)
 
-  part is :step(_) and matches(steps.map(step => Step { action: step.action }), actions)
+  part is :step(_) and matches(unbanned(steps), actions)
 }
 
 // The debrief never blames a ban that the session kept: wherever the other parts are found in its
