@@ -20,6 +20,10 @@ const crash_count = 24
 const near_miss_count = 36
 const stray_count = 12
 
+// `keep_apart` needs a spare action that isn't the one that it's keeping apart. Of two different
+// ones, at least one always does. Legend, which has the most roles, leaves just that many.
+const fewest_spare = 2
+
 // In the playtests, `bystander` explains the crashes just as well as `culprit`, which is the action
 // of one step or ban. Only a fresh session can tell the two apart.
 pub data Coincidence { part: Part, culprit: Action, bystander: Action }
@@ -36,6 +40,14 @@ const testers: List<Text> = [
   "Wren", "Yusuf",
 ]
 
+// Steps, bans and bystanders are dealt from one deck, so that no action has two roles. The `spare`
+// actions are the ones that were left with none.
+type Roles { hidden: List<Step>, coincidences: List<Coincidence>, spare: List<Action> }
+  claim not @hidden.is_empty() and has_one_role_each(@hidden)
+  claim are_bystanders(@coincidences, @hidden)
+  claim is_deck_for(@hidden, @spare) and @spare.size >= fewest_spare
+
+// Everything draws from `rng` in turn, so doing it in another order would deal other cases.
 pub fn invent(level: Level, edit rng: random.Rng) -> Mystery {
   claim never panics
   claim terminates
@@ -44,50 +56,22 @@ pub fn invent(level: Level, edit rng: random.Rng) -> Mystery {
   claim result.playtests.size == 72
   claim every each in result.playtests { has_no_double(each.actions) }
 
-  // Steps, bans and bystanders draw from one deck, so that no action has two roles.
-  var deck = shuffled_deck(edit rng)
-  hidden = invent_sequence(level, edit deck, edit rng)
-  coincidences = invent_coincidences(level, hidden, edit deck, edit rng)
-  var mystery = Mystery { hidden, coincidences, playtests: [] }
-
+  roles = Roles.deal(level, edit rng)
   var names = copy testers
   rng.shuffle(edit names)
-  for count in 0..crash_count {
-    invariant mystery.playtests.count(each => contains(each.actions, hidden)) == count
-
-    actions = mystery.play(level, mystery.outline(none, deck, edit rng), none, edit rng)
-    mystery.playtests.push(Playtest { tester: names[rng.below(unlucky_count)], actions })
+  crashes = roles.crashes(level, names[..unlucky_count], edit rng)
+  near_misses = roles.near_misses(level, names, edit rng)
+  strays = roles.strays(level, names, edit rng)
+  prove crashes.count(each => contains(each.actions, roles.hidden)) == crash_count
+  prove near_misses.count(each => contains(each.actions, roles.hidden)) == 0
+  prove strays.count(each => contains(each.actions, roles.hidden)) == 0
+  var mystery = Mystery {
+    hidden: roles.hidden,
+    coincidences: roles.coincidences,
+    playtests: crashes + near_misses + strays,
   }
 
-  proof sequence.finishing_is_containing(hidden, [])
-
-  // Each part gets its share of the near misses. The strays just wander.
-  all_parts = parts.parts_of(hidden)
-  prove all_parts.has(:step(0))
-  for count in 0..near_miss_count + stray_count {
-    // The clean playtests follow the crashes, in the order that they're made.
-    invariant mystery.playtests.size == crash_count + count
-    invariant mystery.playtests.count(each => contains(each.actions, hidden)) == crash_count
-
-    // The first round gives each part a near miss, since no level has more parts than near misses.
-    invariant every k in 0..min(count, all_parts.size) {
-      is_near_miss(mystery.playtests[crash_count + k].actions, hidden, all_parts[k])
-    }
-
-    actions = if count < near_miss_count {
-      flaw = all_parts[count % all_parts.size]
-      mystery.play(level, mystery.outline(flaw, deck, edit rng), flaw, edit rng)
-    } else {
-      mystery.play(level, [], none, edit rng)
-    }
-
-    mystery.playtests.push(Playtest { tester: names[rng.below(names.size)], actions })
-  }
-
-  prove every part in all_parts {
-    any each in mystery.playtests { is_near_miss(each.actions, hidden, part) }
-  }
-
+  prove mystery.playtests.count(each => contains(each.actions, mystery.hidden)) == crash_count
   prove mystery.has_near_misses()
   spec unshuffled = mystery
   rng.shuffle(edit mystery.playtests)
@@ -119,6 +103,16 @@ pub fn Coincidence.rival(self, hidden: [Step]) -> List<Step> {
   rival
 }
 
+fn Roles.deal(level: Level, edit rng: random.Rng) -> Roles {
+  claim result.hidden.size == level.steps
+  claim result.hidden.sum(step => step.without.size) <= level.bans
+
+  var deck = shuffled_deck(edit rng)
+  hidden = invent_sequence(level, edit deck, edit rng)
+  coincidences = invent_coincidences(level, hidden, edit deck, edit rng)
+  Roles { hidden, coincidences, spare: deck }
+}
+
 fn shuffled_deck(edit rng: random.Rng) -> List<Action> {
   claim is_deck_for([], result) and result.size == Action.all.size
 
@@ -134,7 +128,7 @@ fn draw(edit deck: List<Action>) -> Action {
 
 fn invent_sequence(level: Level, edit deck: List<Action>, edit rng: random.Rng) -> List<Step> {
   proved require is_deck_for([], deck) and deck.size == Action.all.size
-  claim is_deck_for(result, deck) and deck.size >= level.coincidences + 2
+  claim is_deck_for(result, deck) and deck.size >= level.coincidences + fewest_spare
   claim has_one_role_each(result) and result.size == level.steps
   claim result.sum(step => step.without.size) <= level.bans
 
@@ -191,11 +185,76 @@ fn invent_coincidences(
   coincidences
 }
 
-// The bare actions of a crash, or of a near miss that gets one part wrong. The `spare` actions
-// have no role in the bug or its coincidences.
-fn Mystery.outline(self, flaw: Part?, spare: [Action], edit rng: random.Rng) -> List<Action> {
-  proved require is_deck_for(@hidden, spare) and spare.size >= 2
-  proved require has_one_role_each(@hidden) and are_bystanders(@coincidences, @hidden)
+fn Roles.crashes(self, level: Level, names: [Text], edit rng: random.Rng) -> List<Playtest> {
+  proved require not names.is_empty()
+  claim result.size == crash_count
+  claim every each in result {
+    contains(each.actions, @hidden) and has_no_double(each.actions)
+  }
+
+  var playtests = List<Playtest>()
+  for _ in 0..crash_count {
+    actions = @play(level, @outline(none, edit rng), none, edit rng)
+    playtests.push(Playtest { tester: names[rng.below(names.size)], actions })
+  }
+
+  playtests
+}
+
+// The parts take turns, so each gets its share.
+fn Roles.near_misses(self, level: Level, names: [Text], edit rng: random.Rng) -> List<Playtest> {
+  proved require not names.is_empty()
+  proved require 2 * @hidden.size + @hidden.sum(step => step.without.size) <= near_miss_count
+  claim result.size == near_miss_count
+  claim every each in result {
+    not contains(each.actions, @hidden) and has_no_double(each.actions)
+  }
+
+  claim every part: Part {
+    if is_part(part, @hidden) {
+      any each in result { is_near_miss(each.actions, @hidden, part) }
+    }
+  }
+
+  all_parts = parts.parts_of(@hidden)
+  prove all_parts.has(:step(0))
+  var playtests = List<Playtest>()
+  for count in 0..near_miss_count {
+    invariant playtests.size == count
+
+    // The first round gives each part a near miss, since no level has more parts than near misses.
+    invariant every k in 0..min(count, all_parts.size) {
+      is_near_miss(playtests[k].actions, @hidden, all_parts[k])
+    }
+
+    flaw = all_parts[count % all_parts.size]
+    actions = @play(level, @outline(flaw, edit rng), flaw, edit rng)
+    playtests.push(Playtest { tester: names[rng.below(names.size)], actions })
+  }
+
+  playtests
+}
+
+// These clean playtests have no outline, and just wander.
+fn Roles.strays(self, level: Level, names: [Text], edit rng: random.Rng) -> List<Playtest> {
+  proved require not names.is_empty()
+  claim result.size == stray_count
+  claim every each in result {
+    not contains(each.actions, @hidden) and has_no_double(each.actions)
+  }
+
+  proof sequence.finishing_is_containing(@hidden, [])
+  var playtests = List<Playtest>()
+  for _ in 0..stray_count {
+    actions = @play(level, [], none, edit rng)
+    playtests.push(Playtest { tester: names[rng.below(names.size)], actions })
+  }
+
+  playtests
+}
+
+// The bare actions of a crash, or of a near miss that gets one part wrong.
+fn Roles.outline(self, flaw: Part?, edit rng: random.Rng) -> List<Action> {
   proved require if flaw is some(part) { is_part(part, @hidden) }
   claim contains(result, @hidden) == (flaw is none) and has_no_double(result)
   claim if flaw is some(part) { has_the_rest(result, @hidden, part) }
@@ -215,7 +274,7 @@ fn Mystery.outline(self, flaw: Part?, spare: [Action], edit rng: random.Rng) -> 
     none => {}
   }
 
-  actions = @keep_apart(beats.flat_map(beat => beat), spare, edit rng)
+  actions = @keep_apart(beats.flat_map(beat => beat), edit rng)
   proof beats_add_up(beats, bare_outline(@hidden, flaw), @hidden)
   proof an_outline_has_its_outcome(actions, @hidden, flaw)
   actions
@@ -223,13 +282,7 @@ fn Mystery.outline(self, flaw: Part?, spare: [Action], edit rng: random.Rng) -> 
 
 // Dropping or moving a step can bring two of the same action together, which would give away that
 // it's repeated. This puts a spare action between them, and otherwise draws nothing from `rng`.
-fn Mystery.keep_apart(
-  self,
-  actions: [Action],
-  spare: [Action],
-  edit rng: random.Rng,
-) -> List<Action> {
-  proved require is_deck_for(@hidden, spare) and spare.size >= 2
+fn Roles.keep_apart(self, actions: [Action], edit rng: random.Rng) -> List<Action> {
   claim never panics
   claim has_no_double(result) and mentioned(result, @hidden) == mentioned(actions, @hidden)
 
@@ -240,8 +293,8 @@ fn Mystery.keep_apart(
     invariant apart.size <= 2 * at
 
     if apart.last() == action {
-      prove spare[0] != action or spare[1] != action
-      apart.push(rng.choice(spare.filter(other => other != action)) else panic("two are spare"))
+      prove @spare[0] != action or @spare[1] != action
+      apart.push(rng.choice(@spare.filter(other => other != action)) else panic("two are spare"))
     }
 
     apart.push(action)
@@ -250,8 +303,8 @@ fn Mystery.keep_apart(
   apart
 }
 
-fn Mystery.with_bystander(self, part: Part, action: Action, edit rng: random.Rng) -> List<Action> {
-  proved require are_bystanders(@coincidences, @hidden) and mentions(@hidden, action)
+fn Roles.with_bystander(self, part: Part, action: Action, edit rng: random.Rng) -> List<Action> {
+  proved require mentions(@hidden, action)
   claim mentioned(result, @hidden) == [action]
 
   coincidence = @coincidences.first_where(each => each.part == part) else return [action]
@@ -260,14 +313,13 @@ fn Mystery.with_bystander(self, part: Part, action: Action, edit rng: random.Rng
 
 // Fills out an outline, keeping its outcome under every explanation. A near miss also stays one
 // under each, or a player who followed a bystander could find that its part doesn't matter.
-fn Mystery.play(
+fn Roles.play(
   self,
   level: Level,
   outline: [Action],
   flaw: Part?,
   edit rng: random.Rng,
 ) -> List<Action> {
-  proved require are_bystanders(@coincidences, @hidden)
   proved require if flaw is some(part) { is_part(part, @hidden) }
   claim never panics
   claim contains(result, @hidden) == contains(outline, @hidden)
@@ -287,8 +339,7 @@ fn Mystery.play(
 }
 
 // The hidden sequence, with every combination of bystanders in place of their culprits.
-fn Mystery.explanations(self) -> List<List<Step>> {
-  proved require are_bystanders(@coincidences, @hidden)
+fn Roles.explanations(self) -> List<List<Step>> {
   claim never panics
   claim result.size > 0 and result[0] == @hidden
   claim every steps in result { steps.size == @hidden.size }
