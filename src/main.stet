@@ -31,8 +31,8 @@ fn run_on_screen(edit app: App) -> ui.Ending {
   (ending, received) = terminal.full_screen(time_to_stop, screen => with ScreenIo = screen.io() {
     // Letters are commands, so one that quickly follows Esc mustn't be read as Alt.
     options = ui.Options { uses_alt: false, uses_mouse: false }
-    ui.run(edit app, options, (edit draft, edit provider) => with ui.View = edit provider {
-      view.show(edit draft)
+    ui.run(edit app, options, (edit current, edit provider) => with ui.View = edit provider {
+      view.show(edit current)
     })
   })
 

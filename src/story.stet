@@ -36,7 +36,10 @@ const clean_endings = [
 // `index` is the session's, so that it reads the same each time that it's opened.
 pub fn log_line(action: Action, index: Size, at: Size) -> Text {
   lines = log_lines(action)
-  lines[(index + at + at / 3) % lines.size]
+
+  // The wordings take turns down the log. Skipping one after each round keeps an action that comes
+  // again a round later, which is three lines on, from reading the same.
+  lines[(index + at + at / lines.size) % lines.size]
 }
 
 pub fn ending(session: Session, index: Size) -> Text {
