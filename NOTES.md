@@ -14,9 +14,8 @@
 
 ## Other rules
 ### Cases
-- Each case starts with 24 crashed and 48 clean playtests. Hidden sequences have two to five steps and one to three bans. At legend one action is two of the steps, and it may be commoner in the playtests than the others.
+- Hidden sequences have two to five steps and one to three bans. At legend one action is two of the steps, and it may be commoner in the playtests than the others.
 - The game limps on to the end of a session before it crashes, so the last line of a log doesn't give the last step away. The wording of a log line and the tester's name hold no clue either.
-- A case starts with three stars. A solved one keeps at least one, and one that's given up gets none. Test runs cost no stars, and reports are unlimited.
 - The next case has the next number. It stays at the same level after giving up, and at legend.
 - Nothing is saved between runs.
 
