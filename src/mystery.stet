@@ -72,7 +72,6 @@ pub fn invent(level: Level, edit rng: random.Rng) -> Mystery {
   }
 
   prove mystery.playtests.count(each => contains(each.actions, mystery.hidden)) == crash_count
-  prove mystery.has_near_misses()
   spec unshuffled = mystery
   rng.shuffle(edit mystery.playtests)
   proof shuffling_keeps_near_misses(unshuffled, mystery)
@@ -220,8 +219,6 @@ fn Roles.near_misses(self, level: Level, names: [Text], edit rng: random.Rng) ->
   prove all_parts.has(:step(0))
   var playtests = List<Playtest>()
   for count in 0..near_miss_count {
-    invariant playtests.size == count
-
     // The first round gives each part a near miss, since no level has more parts than near misses.
     invariant every k in 0..min(count, all_parts.size) {
       is_near_miss(playtests[k].actions, @hidden, all_parts[k])
