@@ -6,8 +6,8 @@ import ./mystery { Level }
 import ./notebook { Keeping, Notebook, Number, Recall, Theory }
 import ./sequence
 
-// What matters only while a screen is open is kept in that screen, and ends with it. A session
-// `is_fresh` if it has just joined the case, and is open for the first time.
+// What a screen holds ends with it, so nothing has to reset that. A session `is_fresh` if it has
+// just joined the case, and is open for the first time.
 pub type Screen =
   | board
   | briefing

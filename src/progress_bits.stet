@@ -1,5 +1,5 @@
 // A session's progress through a short sequence, as the bits of one word, which is quick to follow
-// and to compare. Bit `done` is item `done` of the progress that the module sequence follows.
+// and to compare.
 import ./action { Action }
 import ./sequence { Step, has_reached, spoils }
 
@@ -64,8 +64,8 @@ fn Masks.advance(self, progress: u64, action: Action) -> u64 {
   ((progress & @advanced[Int(action)]) <<% 1) | (progress & ~@spoiled[Int(action)])
 }
 
-// An attempt that nothing can spoil is worth all the shorter ones, so `reach` is `attempts` with
-// those added.
+// Bit `done` of `attempts` is item `done` of the progress that the module sequence follows. An
+// attempt that nothing can spoil is worth all the shorter ones, so `reach` has those added.
 pub type Progress { attempts: u64, reach: u64 }
 
 // This is the progress that the session really makes.
@@ -102,10 +102,10 @@ pub fn Progress.has_finished(self, steps: [Step]) -> Bool {
   ((@attempts >> steps.size) & 1) == 1
 }
 
-// The other has got at least as far, in every way.
-pub fn Progress.is_within(self, other: Progress) -> Bool { is_subset(@reach, other.reach) }
+// This is only true if the other has got at least as far in every way.
+pub fn Progress.is_no_further_than(self, other: Progress) -> Bool { is_subset(@reach, other.reach) }
 
-// An order for all progress, in which one comes before any other that it's within.
+// Orders any two. If one has got further in every way, it comes later.
 pub fn Progress.comes_before(self, other: Progress) -> Bool { @reach < other.reach }
 
 // Sets every bit below the highest one that's set.

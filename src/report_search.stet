@@ -26,6 +26,7 @@ pub fn find_disagreement(first: [Step], second: [Step]) -> List<Action>? {
   ]
   var explored = 0
   while explored < trials.size {
+    // Each trial's progress is the one that its session really makes.
     invariant every each in trials { tracks_both(each, first, second) }
 
     // The two sequences agree on all that's been explored, and it leads to nothing new.
@@ -83,7 +84,6 @@ fn Trial.followed_by(self, action: Action, first: [Step], second: [Step]) -> Tri
   }
 }
 
-// The trial's progress through both sequences is the one that its session really makes.
 spec fn tracks_both(trial: Trial, first: [Step], second: [Step]) -> Bool {
   is_progress(trial.first, first, trial.actions)
     and is_progress(trial.second, second, trial.actions)

@@ -71,6 +71,8 @@ fn wander(starts: [Dodge], done: Size, first: [Step], second: [Step], masks: Mas
   while not pending.is_empty() {
     invariant every dodge in kept { is_real(dodge, done, first, second) }
     invariant every dodge in pending.items() { is_real(dodge, done, first, second) }
+
+    // Neither dropping a dodge nor keeping it loses a session that has to be covered.
     invariant Search { ..at_first, kept, pending: pending.items() }.has_lost_nothing()
 
     spec search = Search { ..at_first, kept, pending: pending.items() }
@@ -132,5 +134,5 @@ fn Dodge.is_as_good_as(self, other: Dodge, second: [Step]) -> Bool {
   proved require tracks_second(self, second) and tracks_second(other, second)
   claim if result { is_behind(@actions, other.actions, second) }
 
-  @progress.is_within(other.progress)
+  @progress.is_no_further_than(other.progress)
 }
