@@ -96,6 +96,24 @@ pub fn Progress.after(self, action: Action, masks: Masks) -> Progress {
   Progress { attempts, reach: attempts | filled_below(attempts & masks.safe) }
 }
 
+pub proof fn an_action_is_followed(
+  progress: Progress,
+  actions: [Action],
+  action: Action,
+  steps: [Step],
+  masks: Masks,
+) {
+  require masks.are_for(steps) and progress.is_of(actions, steps)
+
+  spec next = progress.after(action, masks)
+  claim next.is_of(actions + [action], steps)
+
+  // The attempts come first, since the reach follows from them.
+  prove every done in 0..64 {
+    has_bit(next.attempts, done) == has_reached(done, steps, actions + [action])
+  }
+}
+
 pub fn Progress.has_finished(self, steps: [Step]) -> Bool {
   proved require steps.size < 64
 

@@ -127,6 +127,8 @@ fn Dodge.followed_by(self, action: Action, second: [Step], masks: Masks) -> Dodg
   proved require masks.are_for(second) and tracks_second(self, second)
   claim result.actions == @actions + [action] and tracks_second(result, second)
 
+  // The prover can do without this lemma, but only by its longest search.
+  proof progress_bits.an_action_is_followed(@progress, @actions, action, second, masks)
   Dodge { actions: @actions + [action], progress: @progress.after(action, masks) }
 }
 
